@@ -1,0 +1,37 @@
+// The settings of a damper, and the check that they make sense.
+
+// With the defaults, one outage costs a key no delay, and a second within about a minute does.
+pub data Policy {
+  // The points that each change adds, whether it's down or up.
+  penalty: Int = 1000,
+
+  // A hold begins when a change takes the points above `limit`, and ends when they have decayed to
+  // `release_level`.
+  limit: Int = 2500,
+  release_level: Int = 750,
+
+  // How long the points take to halve.
+  half_life: Duration = 1m,
+
+  // The longest that a key is withheld after its own last change.
+  max_hold: Duration = 10m,
+}
+
+pub table PolicyError | message: Str {
+  penalty             | "penalty must be more than 0"
+  release_level       | "release_level must be more than 0, and less than limit"
+  half_life           | "half_life must be more than 0s"
+  max_hold            | "max_hold can't be negative"
+}
+
+pub PolicyError is Shown {
+  fn text(self) -> Text { @message }
+}
+
+// Fails with the first setting that's out of range.
+pub fn check(policy: Policy) fails PolicyError {
+  if policy.penalty <= 0 { fail :penalty }
+  if not (0 < policy.release_level < policy.limit) { fail :release_level }
+  if policy.half_life <= 0s { fail :half_life }
+  if policy.max_hold < 0s { fail :max_hold }
+}

@@ -1,0 +1,14 @@
+test "the defaults and the smallest settings are accepted" {
+  check(Policy {})
+  check(Policy { penalty: 1, limit: 2, release_level: 1, half_life: 1us, max_hold: 0s })
+}
+
+test "a setting that's out of range is named" {
+  expect check(Policy { penalty: 0 }) fails :penalty
+  expect check(Policy { release_level: 0 }) fails :release_level
+  expect check(Policy { limit: 750, release_level: 750 }) fails :release_level
+  expect check(Policy { half_life: 0s }) fails :half_life
+  expect check(Policy { max_hold: -1us }) fails :max_hold
+}
+
+expect "{PolicyError.half_life}" == "half_life must be more than 0s"
