@@ -1,0 +1,38 @@
+// At most one timer for each key. Setting one, canceling one and finding the first each take
+// logarithmic time, and a canceled timer leaves nothing behind.
+
+import sorted { SortedMap }
+
+// A time and a serial number, so that timers which tie come in the order that they were set.
+type Slot = (MonotonicTime, Int)
+
+pub type Timers<K: Key + Copy + Owned> {
+  slots: Map<K, Slot>,
+  queue: SortedMap<Slot, K>,
+  next_serial: Int,
+}
+
+pub fn Timers.new() -> Timers<K> {
+  Timers { slots: Map(), queue: SortedMap.new(), next_serial: 0 }
+}
+
+pub fn Timers.get(self, key: K) -> MonotonicTime? { (try @slots.get(key)).0 }
+
+// Sets a key's timer, in place of any that it had.
+pub fn Timers.set(edit self, key: K, time: MonotonicTime) {
+  slot = (time, @next_serial)
+  @next_serial += 1
+  if @slots.put(key, slot) is some(replaced) { _ = @queue.remove(replaced) }
+  _ = @queue.put(slot, key)
+}
+
+pub fn Timers.cancel(edit self, key: K) {
+  if @slots.swap_remove(key) is some(slot) { _ = @queue.remove(slot) }
+}
+
+pub data Timer<K> { key: K, time: MonotonicTime }
+
+pub fn Timers.first(self) -> Timer<K>? {
+  entry = try @queue.first()
+  Timer { key: entry.value, time: entry.key.0 }
+}
