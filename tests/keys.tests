@@ -1,0 +1,86 @@
+// Keys that have no parent, as a user of the package sees them.
+
+import damper { Change, Damper, Policy, State, Update }
+
+type Links = Damper<Text>
+
+fn at(elapsed: Duration) -> MonotonicTime { Clock.monotonic() + elapsed }
+fn up(key: Str) -> Change<Text> { Change { key, state: :up } }
+fn down(key: Str) -> Change<Text> { Change { key, state: :down } }
+
+fn report(edit links: Links, key: Text, state: State, elapsed: Duration) -> Update<Text> {
+  links.report(key, state, at(elapsed))
+}
+
+// For a new key, these are three changes. They make 3000 points, which cool in two half-lives.
+fn flap(edit links: Links, key: Text, elapsed: Duration) {
+  for state in [State.down, :up, :down, :up] { _ = report(edit links, key, state, elapsed) }
+}
+
+expect Links.new(Policy { half_life: 0s }) fails :half_life
+
+test "a first report is published, and repeats of it are not" {
+  var links = Links.new()
+  state = each(State.all)
+  expect report(edit links, "a", state, 0s).changes == [Change { key: "a", state }]
+  for _ in 0..10 {
+    expect report(edit links, "a", state, 0s) == Update { changes: [], next_release: none }
+  }
+}
+
+test "one outage is published as it happens" {
+  var links = Links.new()
+  _ = report(edit links, "a", :up, 0s)
+  expect report(edit links, "a", :down, 1s).changes == [down("a")]
+  expect report(edit links, "a", :up, 2s) == Update { changes: [up("a")], next_release: none }
+}
+
+test "the fall that passes the limit is published, and the recovery after it is withheld" {
+  var links = Links.new()
+  for state in [State.up, :down, :up] { _ = report(edit links, "a", state, 0s) }
+  expect report(edit links, "a", :down, 0s) == Update { changes: [down("a")], next_release: none }
+  expect report(edit links, "a", :up, 0s).changes == []
+}
+
+test "a withheld key is released at the time that was named, and only once" {
+  var links = Links.new()
+  flap(edit links, "a", 0s)
+  expect links.advance(at(2m - 1us)) == Update { changes: [], next_release: at(2m) }
+  expect links.advance(at(2m)) == Update { changes: [up("a")], next_release: none }
+  expect links.advance(at(2m)).changes == []
+}
+
+test "a withheld key that falls again stays down, even if its release was overdue" {
+  var links = Links.new()
+  flap(edit links, "a", 0s)
+  expect report(edit links, "a", :down, each(1s, 5m)) == Update { changes: [], next_release: none }
+  expect links.advance(at(24h)).changes == []
+}
+
+test "a quiet key is released after max_hold, and polling it doesn't delay that" {
+  var links = Links.new(Policy { half_life: 24h })
+  for _ in 0..100 { flap(edit links, "a", 0s) }
+  expect report(edit links, "a", :up, 9m) == Update { changes: [], next_release: at(10m) }
+  expect report(edit links, "a", :up, 10m).changes == [up("a")]
+}
+
+test "a report also releases the keys that are due, earliest first" {
+  var links = Links.new()
+  flap(edit links, "worse", 0s)
+  flap(edit links, "worse", 0s)
+  flap(edit links, "bad", 1s)
+  expect report(edit links, "new", :down, 1h).changes == [down("new"), up("bad"), up("worse")]
+}
+
+test "a time in the past counts as the latest time" {
+  var links = Links.new()
+  _ = links.advance(at(1h))
+  flap(edit links, "a", 0s)
+  expect links.next_release() == at(1h + 2m)
+}
+
+test "nothing is withheld if max_hold is 0s" {
+  var links = Links.new(Policy { max_hold: 0s })
+  flap(edit links, "a", 0s)
+  expect links.next_release() is none
+}
