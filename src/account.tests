@@ -48,3 +48,48 @@ test "a hold ends max_hold after the last charge, however extreme the policy" {
   account.charge_times(100, start, policy)
   expect account.held_until == start + 10m
 }
+
+test "each new hold doubles the half-life, up to max_doublings times" {
+  policy = Policy { max_hold: 1h, max_doublings: 2, forgive_after: 48h }
+  var account = Account.new()
+  for day, length in [2m, 4m, 8m, 8m] {
+    now = Clock.monotonic() + day * 24h
+    account.charge_times(3, now, policy)
+    expect account.held_until == now + length
+    expect account.offenses_at(now, policy) == day + 1
+  }
+}
+
+test "charges during a hold are one offense" {
+  var account = Account.new()
+  account.charge_times(50, Clock.monotonic())
+  expect account.offenses_at(Clock.monotonic(), Policy {}) == 1
+}
+
+test "offenses are forgiven exactly forgive_after from the end of the last hold" {
+  start = Clock.monotonic()
+  var account = Account.new()
+  account.charge_times(3, start)
+  (gap, offenses) = each((1h - 1us, 2), (1h, 1))
+  account.charge_times(3, start + 2m + gap)
+  expect account.offenses_at(start + 2m + gap, Policy {}) == offenses
+}
+
+test "points decay slowly after a repeat offense, until it's forgiven" {
+  start = Clock.monotonic()
+  policy = Policy { forgive_after: 4m }
+  account = Account { points: 800.0, charged_at: start, held_until: start, offenses: 3 }
+  expect account.points_at(start + 4m, policy) == 400.0
+  expect account.points_at(start + 5m, policy) == 200.0
+}
+
+test "a half-life that has doubled beyond any float still holds for just max_hold" {
+  policy = Policy { max_doublings: Int.max_value() }
+  var account = Account.new(), now = Clock.monotonic()
+  for _ in 0..2000 {
+    now += 20m
+    account.charge_times(3, now, policy)
+  }
+
+  expect account.held_until == now + 10m and account.points_at(now + 2h, policy).is_finite()
+}

@@ -15,6 +15,12 @@ pub data Policy {
 
   // The longest that a key is withheld after its own last change.
   max_hold: Duration = 10m,
+
+  // Each hold after the first doubles the half-life, at most this many times. 0 turns that off.
+  max_doublings: Int = 3,
+
+  // Earlier holds are forgotten once this long has passed since the last one ended.
+  forgive_after: Duration = 1h,
 }
 
 pub table PolicyError | message: Str {
@@ -22,6 +28,8 @@ pub table PolicyError | message: Str {
   release_level       | "release_level must be more than 0, and less than limit"
   half_life           | "half_life must be more than 0s"
   max_hold            | "max_hold can't be negative"
+  max_doublings       | "max_doublings can't be negative"
+  forgive_after       | "forgive_after can't be negative"
 }
 
 pub PolicyError is Shown {
@@ -34,4 +42,6 @@ pub fn check(policy: Policy) fails PolicyError {
   if not (0 < policy.release_level < policy.limit) { fail :release_level }
   if policy.half_life <= 0s { fail :half_life }
   if policy.max_hold < 0s { fail :max_hold }
+  if policy.max_doublings < 0 { fail :max_doublings }
+  if policy.forgive_after < 0s { fail :forgive_after }
 }

@@ -1,6 +1,7 @@
 test "the defaults and the smallest settings are accepted" {
   check(Policy {})
   check(Policy { penalty: 1, limit: 2, release_level: 1, half_life: 1us, max_hold: 0s })
+  check(Policy { max_doublings: 0, forgive_after: 0s })
 }
 
 test "a setting that's out of range is named" {
@@ -9,6 +10,8 @@ test "a setting that's out of range is named" {
   expect check(Policy { limit: 750, release_level: 750 }) fails :release_level
   expect check(Policy { half_life: 0s }) fails :half_life
   expect check(Policy { max_hold: -1us }) fails :max_hold
+  expect check(Policy { max_doublings: -1 }) fails :max_doublings
+  expect check(Policy { forgive_after: -1us }) fails :forgive_after
 }
 
 expect "{PolicyError.half_life}" == "half_life must be more than 0s"
