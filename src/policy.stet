@@ -21,6 +21,10 @@ pub data Policy {
 
   // Earlier holds are forgotten once this long has passed since the last one ended.
   forgive_after: Duration = 1h,
+
+  // A parent is blamed when `quorum` of its keys change to the same state within `window`.
+  quorum: Int = 3,
+  window: Duration = 2s,
 }
 
 pub table PolicyError | message: Str {
@@ -30,6 +34,8 @@ pub table PolicyError | message: Str {
   max_hold            | "max_hold can't be negative"
   max_doublings       | "max_doublings can't be negative"
   forgive_after       | "forgive_after can't be negative"
+  quorum              | "quorum must be at least 2"
+  window              | "window can't be negative"
 }
 
 pub PolicyError is Shown {
@@ -44,4 +50,6 @@ pub fn check(policy: Policy) fails PolicyError {
   if policy.max_hold < 0s { fail :max_hold }
   if policy.max_doublings < 0 { fail :max_doublings }
   if policy.forgive_after < 0s { fail :forgive_after }
+  if policy.quorum < 2 { fail :quorum }
+  if policy.window < 0s { fail :window }
 }

@@ -1,0 +1,53 @@
+// Finds waves: changes by several siblings to the same state at about the same time.
+//
+// A wave begins when `quorum` different keys have changed within `window`. Others can join it for
+// as long as each comes within `window` of the one before, so a slow reboot is a single wave. A key
+// joins a wave only once, so that one which flaps by itself can't hide in it.
+
+import ./policy { Policy }
+
+pub type Verdict<K> =
+  | alone           // The change is in no wave, though it may yet help to begin one.
+  | joined          // The change is in a wave that had already begun.
+  | began(List<K>)  // The change began a wave, along with the latest changes of these other keys.
+
+data Suspect<K> { key: K, changed_at: MonotonicTime }
+
+// Watches the changes to one state among the keys of one parent.
+pub type Waves<K: Key + Copy + Owned> {
+  // The keys whose latest change is in no wave. There are always fewer than `quorum`.
+  suspects: List<Suspect<K>>,
+
+  // The keys in the latest wave, and when the last of them joined.
+  members: Set<K>,
+  last_joined_at: MonotonicTime?,
+}
+
+pub fn Waves.new() -> Waves<K> { Waves { suspects: [], members: Set(), last_joined_at: none } }
+
+pub fn Waves.observe(edit self, key: K, now: MonotonicTime, policy: Policy) -> Verdict<K> {
+  @suspects.retain(suspect => suspect.key != key and now - suspect.changed_at <= policy.window)
+  if @last_joined_at is some(time) and now - time <= policy.window and not @members.has(key) {
+    @members.add(key)
+    @last_joined_at = now
+    return :joined
+  }
+
+  if @suspects.size + 1 < policy.quorum {
+    @suspects.push(Suspect { key, changed_at: now })
+    return :alone
+  }
+
+  others = @suspects.map(suspect => suspect.key)
+  @suspects.clear()
+  @members = Set.of(others)
+  @members.add(key)
+  @last_joined_at = now
+  :began(others)
+}
+
+// Forgets a key that has left the parent.
+pub fn Waves.remove(edit self, key: K) {
+  @suspects.retain(suspect => suspect.key != key)
+  _ = @members.swap_remove(key)
+}
