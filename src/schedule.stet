@@ -1,0 +1,75 @@
+// The withheld keys, in the order that they'll be released.
+//
+// A parent's hold is kept once, and not in each key's timer, so that lengthening it takes the same
+// time however many keys it delays.
+
+import ./timers { Timer, Timers }
+
+// What a withheld key is waiting for.
+pub data Wait {
+  key_cools_at: MonotonicTime,
+  parent_cools_at: MonotonicTime,
+  deadline: MonotonicTime,
+}
+
+pub fn Wait.ends_at(self) -> MonotonicTime { min(max(@key_cools_at, @parent_cools_at), @deadline) }
+
+// The withheld keys of one parent, by when each of them cools. An empty line is removed.
+type Line<K: Key + Copy + Owned> { parent_cools_at: MonotonicTime, keys: Timers<K> }
+
+pub type Schedule<K: Key + Copy + Owned, P: Key + Copy + Owned> {
+  deadlines: Timers<K>,
+
+  // The keys that have no parent are under none.
+  lines: Map<P?, Line<K>>,
+
+  // When the first key of each line and its parent will both have cooled.
+  fronts: Timers<P?>,
+}
+
+pub fn Schedule.new() -> Schedule<K, P> {
+  Schedule { deadlines: Timers.new(), lines: Map(), fronts: Timers.new() }
+}
+
+// Adds a key, or replaces its wait. To give it another parent, remove it first.
+pub fn Schedule.put(edit self, key: K, parent: P?, wait: Wait) {
+  @deadlines.set(key, wait.deadline)
+  new_line = Line<K> { parent_cools_at: wait.parent_cools_at, keys: Timers.new() }
+  @lines.get_or_insert(parent, new_line).keys.set(key, wait.key_cools_at)
+  @hold_parent(parent, wait.parent_cools_at)
+}
+
+pub fn Schedule.remove(edit self, key: K, parent: P?) {
+  @deadlines.cancel(key)
+  edit line = @lines.get(parent) else return
+  line.keys.cancel(key)
+  @update_front(parent)
+}
+
+// Sets `parent_cools_at` for all of a parent's keys.
+pub fn Schedule.hold_parent(edit self, parent: P?, until: MonotonicTime) {
+  edit line = @lines.get(parent) else return
+  line.parent_cools_at = until
+  @update_front(parent)
+}
+
+// Returns the key whose wait ends first.
+pub fn Schedule.first(self) -> Timer<K>? {
+  overdue = try @deadlines.first()
+  front = @fronts.first() else panic("a key that has a deadline is in a line")
+  if overdue.time < front.time { return overdue }
+  cooled = @lines.get(front.key)?.keys.first() else panic("a line that has a front has a key")
+  Timer { key: cooled.key, time: front.time }
+}
+
+fn Schedule.update_front(edit self, parent: P?) {
+  require @lines.has(parent)
+
+  line = @lines[parent]
+  if line.keys.first() is some(first) {
+    @fronts.set(parent, max(first.time, line.parent_cools_at))
+  } else {
+    @fronts.cancel(parent)
+    @lines.swap_remove(parent)
+  }
+}
