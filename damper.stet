@@ -5,10 +5,11 @@
 
 pub module
 
-import ./src/account { Account }
 import ./src/entry as entries { Entry }
+import ./src/parent { Parent }
 import ./src/policy as policies
-import ./src/timers { Timers }
+import ./src/schedule { Schedule, Wait }
+import ./src/waves { Verdict }
 
 pub type Policy = policies.Policy
 pub type PolicyError = policies.PolicyError
@@ -24,78 +25,143 @@ pub data Update<K> {
   next_release: MonotonicTime?,
 }
 
-// K is the type of the keys.
-pub type Damper<K: Key + Copy + Owned> {
+// K is the type of the keys, and P is the type of their parents.
+pub type Damper<K: Key + Copy + Owned, P: Key + Copy + Owned> {
   pub readonly policy: Policy,
 
   // The latest time that `report` or `advance` has been given.
   now: MonotonicTime,
-  keys: Map<K, Entry>,
+  keys: Map<K, Entry<P>>,
 
-  // When each withheld key will have cooled.
-  cooling: Timers<K>,
+  // The parents that have at least one key.
+  parents: Map<P, Parent<K>>,
+  schedule: Schedule<K, P>,
 }
 
-pub fn Damper.new(policy: Policy = Policy {}) -> Damper<K> fails PolicyError {
+pub fn Damper.new(policy: Policy = Policy {}) -> Damper<K, P> fails PolicyError {
   policies.check(policy)
-  Damper { policy, now: MonotonicTime.distant_past(), keys: Map(), cooling: Timers.new() }
+  now = MonotonicTime.distant_past()
+  Damper { policy, now, keys: Map(), parents: Map(), schedule: Schedule.new() }
 }
 
 // Records a key's state, and returns what to publish, including any releases that are due.
 //
 // A key's first report is published and costs nothing. Repeating its state has no effect on it, so
-// it's safe to report every poll. A time that's earlier than one already given counts as that one.
-pub fn Damper.report(edit self, key: K, state: State, now: MonotonicTime) -> Update<K> {
+// it's safe to report every poll. Naming another parent, or none, moves the key with its own
+// penalty. A time that's earlier than one already given counts as that one.
+pub fn Damper.report(edit self, key: K, parent: P?, state: State, now: MonotonicTime) -> Update<K> {
   @now = max(@now, now)
 
   // The report is recorded before anything is released, so that an overdue recovery isn't
   // published by the same call that says the key is down.
+  before = @published(key)
+  @record(key, parent, state)
   var changes = List<Change<K>>()
-  if @record(key, state) { changes.push(Change { key, state }) }
-  @release_due(edit changes)
+  if @published(key) != before { changes.push(Change { key, state }) }
+  changes.append(@release_due())
   Update { changes, next_release: @next_release() }
 }
 
 // Releases the keys that are due by `now`, earliest first.
 pub fn Damper.advance(edit self, now: MonotonicTime) -> Update<K> {
   @now = max(@now, now)
-  var changes = List<Change<K>>()
-  @release_due(edit changes)
+  changes = @release_due()
   Update { changes, next_release: @next_release() }
 }
 
 // When the next key will be released if nothing more is reported, or none if no key is withheld.
-pub fn Damper.next_release(self) -> MonotonicTime? { @cooling.first()?.time }
+pub fn Damper.next_release(self) -> MonotonicTime? { @schedule.first()?.time }
 
-// Returns true if the state is to be published at once. A recovery never is: it's queued, and
-// leaves the queue in the same call if nothing holds it.
-fn Damper.record(edit self, key: K, state: State) -> Bool {
-  edit entry = @keys.get(key) else {
-    @keys[key] = Entry { phase: if state == :up { :up } else { :down }, account: Account.new() }
-    return true
+// The state that was last returned for a key, or none if the key is unknown.
+pub fn Damper.published(self, key: K) -> State? { (try @keys.get(key)).phase.published }
+
+fn Damper.record(edit self, key: K, parent: P?, state: State) {
+  if not @keys.has(key) {
+    @keys[key] = Entry.new(parent, state, @now)
+    @join(parent)
+    return
   }
 
-  if entry.phase.reported == state { return false }
-  was_published_up = entry.phase == :up
-  entry.account.charge(@now, @policy)
-  match state {
-    :down => {
-      entry.phase = :down
-      @cooling.cancel(key)
-    }
-    :up => {
-      entry.phase = :withheld
-      @cooling.set(key, max(entry.account.held_until, @now))
-    }
-  }
-
-  was_published_up
+  if @keys[key].parent != parent { @move(key, parent) }
+  if @keys[key].phase.reported != state { @flip(key, state) }
 }
 
-fn Damper.release_due(edit self, edit changes: List<Change<K>>) {
-  while @cooling.first() is some(timer) and timer.time <= @now {
-    @cooling.cancel(timer.key)
-    @keys[timer.key].phase = :up
+// Records a change, and charges it to either the key or its parent.
+fn Damper.flip(edit self, key: K, state: State) {
+  parent = @keys[key].parent
+  verdict = @judge(key, parent, state)
+  @keys[key].flip(is_charged: verdict is :alone, now: @now, policy: @policy)
+  @reschedule(key)
+  if verdict is :began(siblings) { @refund(siblings, state) }
+}
+
+fn Damper.judge(edit self, key: K, parent: P?, state: State) -> Verdict<K> {
+  name = parent else return :alone
+  verdict = @parents[name].judge(key, state, @now, @policy)
+  if verdict is :began(_) {
+    @schedule.hold_parent(parent, @parents[name].account.held_until)
+  }
+
+  verdict
+}
+
+fn Damper.refund(edit self, siblings: [K], state: State) {
+  for sibling in siblings {
+    @keys[sibling].refund(state)
+    @reschedule(sibling)
+  }
+}
+
+// Brings the schedule up to date with a key. Every recovery goes through the schedule, and one that
+// nothing holds leaves it in the same call.
+fn Damper.reschedule(edit self, key: K) {
+  entry = @keys[key]
+  if entry.phase == :withheld {
+    @schedule.put(key, entry.parent, @wait_for(entry))
+  } else {
+    @schedule.remove(key, entry.parent)
+  }
+}
+
+fn Damper.wait_for(self, entry: Entry<P>) -> Wait {
+  Wait {
+    key_cools_at: max(entry.account(@policy).held_until, entry.changed_at),
+    parent_cools_at: match entry.parent {
+      some(name) => @parents[name].account.held_until
+      none => MonotonicTime.distant_past()
+    },
+    deadline: entry.changed_at + @policy.max_hold,
+  }
+}
+
+fn Damper.release_due(edit self) -> List<Change<K>> {
+  var changes = List<Change<K>>()
+  while @schedule.first() is some(timer) and timer.time <= @now {
+    edit entry = @keys[timer.key]
+    entry.release()
+    @schedule.remove(timer.key, entry.parent)
     changes.push(Change { key: timer.key, state: :up })
   }
+
+  changes
+}
+
+fn Damper.move(edit self, key: K, parent: P?) {
+  @leave(key)
+  @keys[key].parent = parent
+  @join(parent)
+  @reschedule(key)
+}
+
+fn Damper.join(edit self, parent: P?) {
+  if parent is some(name) { @parents.get_or_insert(name, Parent.new()).add_key() }
+}
+
+// Takes a key out of the schedule and away from its parent, which is forgotten with its last key.
+fn Damper.leave(edit self, key: K) {
+  parent = @keys[key].parent
+  @schedule.remove(key, parent)
+  name = parent else return
+  @parents[name].remove_key(key)
+  if @parents[name].key_count == 0 { @parents.swap_remove(name) }
 }

@@ -1,6 +1,7 @@
 // What a damper knows about one key.
 
 import ./account { Account }
+import ./policy { Policy }
 
 pub type State = up | down
 
@@ -11,4 +12,58 @@ pub table Phase | reported: State | published: State {
   down          | :down           | :down
 }
 
-pub data Entry { phase: Phase, account: Account }
+pub type Entry<P: Owned> {
+  pub parent: P?,
+  pub readonly phase: Phase,
+  pub readonly changed_at: MonotonicTime,
+
+  // The first keys of a wave are charged before anyone can tell that it's a wave. So the charges
+  // for the latest fall and the latest recovery are kept apart, as their times, where they can be
+  // refunded along with any hold or offense that they caused. Earlier charges are settled.
+  fall_charge: MonotonicTime? = none,
+  recovery_charge: MonotonicTime? = none,
+  settled: Account = Account.new(),
+}
+
+// A key begins in the state of its first report, which is published and isn't charged.
+pub fn Entry.new(take parent: P?, state: State, now: MonotonicTime) -> Entry<P> {
+  Entry { parent, phase: if state == :up { :up } else { :down }, changed_at: now }
+}
+
+// Records a change to the other state. A recovery is withheld until `release` is called.
+pub fn Entry.flip(edit self, is_charged: Bool, now: MonotonicTime, policy: Policy) {
+  edit charge = if @phase == :down { @recovery_charge } else { @fall_charge }
+  if charge is some(time) { @settled.charge(time, policy) }
+  charge = if is_charged { now } else { none }
+  @phase = if @phase == :down { :withheld } else { :down }
+  @changed_at = now
+}
+
+pub fn Entry.release(edit self) {
+  require @phase == :withheld
+
+  @phase = :up
+}
+
+// Takes back the charge for the key's latest change to this state.
+pub fn Entry.refund(edit self, state: State) {
+  match state {
+    :down => @fall_charge = none
+    :up => @recovery_charge = none
+  }
+}
+
+// Everything that the key is charged with, settled or not.
+pub fn Entry.account(self, policy: Policy) -> Account {
+  oldest_first = match @phase.reported {
+    :down => [@recovery_charge, @fall_charge]
+    :up => [@fall_charge, @recovery_charge]
+  }
+
+  var account = @settled
+  for charge in oldest_first {
+    if charge is some(time) { account.charge(time, policy) }
+  }
+
+  account
+}

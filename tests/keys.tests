@@ -1,15 +1,12 @@
 // Keys that have no parent, as a user of the package sees them.
 
 import damper { Change, Damper, Policy, State, Update }
+import ./helpers { at, down, up }
 
-type Links = Damper<Text>
-
-fn at(elapsed: Duration) -> MonotonicTime { Clock.monotonic() + elapsed }
-fn up(key: Str) -> Change<Text> { Change { key, state: :up } }
-fn down(key: Str) -> Change<Text> { Change { key, state: :down } }
+type Links = Damper<Text, Text>
 
 fn report(edit links: Links, key: Text, state: State, elapsed: Duration) -> Update<Text> {
-  links.report(key, state, at(elapsed))
+  links.report(key, none, state, at(elapsed))
 }
 
 // For a new key, these are three changes. They make 3000 points, which cool in two half-lives.

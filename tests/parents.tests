@@ -1,0 +1,94 @@
+// Ports on a switch, as a user of the package sees them.
+
+import damper { Change, Damper, Policy, State }
+import ./helpers { at, down, up }
+
+type Ports = Damper<Text, Text>
+
+const policy = Policy { release_level: 1000 }
+
+// Reports each of the ports that `names` lists, and returns all that's published.
+fn report(edit ports: Ports, names: Str, state: State, elapsed: Duration) -> List<Change<Text>> {
+  var changes = List<Change<Text>>()
+  for name in names.words() {
+    changes += ports.report(name, "switch", state, at(elapsed)).changes
+  }
+
+  changes
+}
+
+// For new ports, these are two outages. They make 4000 points, which cool in 2m.
+fn flap(edit ports: Ports, names: Str, elapsed: Duration) {
+  for state in [State.up, :down, :up, :down, :up] { _ = report(edit ports, names, state, elapsed) }
+}
+
+test "one reboot of a switch delays none of its ports" {
+  var ports = Ports.new(policy)
+  for state in [State.up, :down, :up] {
+    expect report(edit ports, "a b c d e f g h i j", state, 0s).size == 10
+  }
+}
+
+test "a blamed switch withholds any port's recovery, but no fall and no port that stayed up" {
+  var ports = Ports.new(policy)
+  _ = report(edit ports, "steady late", :up, 0s)
+  flap(edit ports, "a b c", 0s)
+  expect report(edit ports, "late", :down, 10s) == [down("late")]
+  expect report(edit ports, "late", :up, 20s) == []
+  expect ports.published("steady") == :up and ports.next_release() == at(2m)
+  expect Set.of(ports.advance(at(2m)).changes) == Set.of(["a", "b", "c", "late"].map(up))
+}
+
+test "recoveries that came before a wave was known stay published" {
+  var ports = Ports.new(policy)
+  for state in [State.down, :up, :down] { _ = report(edit ports, "a b c d", state, 0s) }
+  expect report(edit ports, "a b c d", :up, 0s) == [up("a"), up("b")]
+}
+
+test "a port that flaps by itself doesn't delay its siblings" {
+  var ports = Ports.new(policy)
+  for _ in 0..20 { flap(edit ports, "a", 0s) }
+  for state in [State.up, :down, :up] { expect report(edit ports, "b", state, 0s).size == 1 }
+}
+
+test "ports of different switches aren't siblings" {
+  var ports = Ports.new(policy)
+  for state in [State.down, :up, :down, :up] {
+    _ = report(edit ports, "a b", state, 0s)
+    _ = ports.report("c", "other", state, at(0s))
+  }
+
+  _ = report(edit ports, "d", :down, 10s)
+  expect report(edit ports, "d", :up, 10s) == [up("d")]
+}
+
+test "a refund releases a port that only the refunded charge was holding" {
+  var ports = Ports.new(policy)
+  _ = report(edit ports, "a b c", :down, 0s)
+  for state in [State.up, :down] { _ = report(edit ports, "a", state, 0s) }
+  expect report(edit ports, "a b", :up, 5s) == [up("b")]
+  expect report(edit ports, "c", :up, 6s) == [up("a"), up("c")]
+}
+
+test "a quiet port is released after max_hold while its siblings go on flapping" {
+  var ports = Ports.new(policy)
+  flap(edit ports, "quiet a b c", 0s)
+  for minute in 1..10 { flap(edit ports, "a b c", minute * 1m) }
+  expect ports.published("quiet") == :down and ports.next_release() == at(10m)
+  expect ports.advance(at(10m)).changes == [up("quiet")]
+}
+
+test "a port that moves leaves its switch's hold behind, and keeps its own" {
+  var ports = Ports.new(policy)
+  flap(edit ports, "a b c", 0s)
+  flap(edit ports, "bad", 10s)
+  parent: Text? = each(some("other"), none)
+  expect ports.report("a", parent, :up, at(20s)).changes == [up("a")]
+  expect ports.report("bad", parent, :up, at(20s)).changes == []
+}
+
+test "a quorum of two blames the switch of a pair" {
+  var ports = Ports.new(Policy { ..policy, quorum: 2 })
+  flap(edit ports, "a b", 0s)
+  expect ports.report("a", none, :up, at(0s)).changes == [up("a")]
+}
