@@ -5,6 +5,7 @@
 
 pub module
 
+import ./src/account { Account }
 import ./src/entry as entries { Entry }
 import ./src/parent { Parent }
 import ./src/policy as policies
@@ -24,6 +25,12 @@ pub data Update<K> {
   // When to call `advance`, or none if no key is withheld. It replaces any earlier answer.
   next_release: MonotonicTime?,
 }
+
+// What a key or a parent is charged with. `offenses` counts its holds since it was last forgiven.
+pub data Penalty { points: F64, offenses: Size, is_holding: Bool }
+
+// `penalty` is the key's own. `release_at` is none unless the key is withheld.
+pub data Status { reported: State, published: State, penalty: Penalty, release_at: MonotonicTime? }
 
 // K is the type of the keys, and P is the type of their parents.
 pub type Damper<K: Key + Copy + Owned, P: Key + Copy + Owned> {
@@ -74,6 +81,39 @@ pub fn Damper.next_release(self) -> MonotonicTime? { @schedule.first()?.time }
 
 // The state that was last returned for a key, or none if the key is unknown.
 pub fn Damper.published(self, key: K) -> State? { (try @keys.get(key)).phase.published }
+
+// Describes a key as of the latest `report` or `advance`, or returns none if it's unknown.
+pub fn Damper.status(self, key: K) -> Status? {
+  entry = try @keys.get(key)
+  Status {
+    reported: entry.phase.reported,
+    published: entry.phase.published,
+    penalty: @penalty_of(entry.account(@policy)),
+    release_at: if entry.phase == :withheld { @wait_for(entry).ends_at() } else { none },
+  }
+}
+
+// A parent's penalty as of the latest `report` or `advance`, or none if it has no keys.
+pub fn Damper.parent_penalty(self, parent: P) -> Penalty? {
+  @penalty_of((try @parents.get(parent)).account)
+}
+
+// Drops a key that no longer exists, along with any recovery that's withheld, and returns false if
+// it was unknown. Other keys' release times stay as they were.
+pub fn Damper.forget(edit self, key: K) -> ignorable Bool {
+  if not @keys.has(key) { return false }
+  @leave(key)
+  @keys.swap_remove(key)
+  true
+}
+
+fn Damper.penalty_of(self, account: Account) -> Penalty {
+  Penalty {
+    points: account.points_at(@now, @policy),
+    offenses: account.offenses_at(@now, @policy),
+    is_holding: account.is_held(@now),
+  }
+}
 
 fn Damper.record(edit self, key: K, parent: P?, state: State) {
   if not @keys.has(key) {

@@ -1,6 +1,6 @@
 // Keys that have no parent, as a user of the package sees them.
 
-import damper { Change, Damper, Policy, State, Update }
+import damper { Change, Damper, Penalty, Policy, State, Status, Update }
 import ./helpers { at, down, up }
 
 type Links = Damper<Text, Text>
@@ -80,4 +80,29 @@ test "nothing is withheld if max_hold is 0s" {
   var links = Links.new(Policy { max_hold: 0s })
   flap(edit links, "a", 0s)
   expect links.next_release() is none
+}
+
+test "a key's status says why it's withheld, and a repeat offender waits twice as long" {
+  var links = Links.new()
+  expect links.status("a") is none
+  flap(edit links, "a", 0s)
+  penalty = Penalty { points: 3000.0, offenses: 1, is_holding: true }
+  expect links.status("a")
+    == Status { reported: :up, published: :down, penalty, release_at: at(2m) }
+
+  // The same four changes hold a first offender for 145s.
+  _ = report(edit links, "b", :up, 30m)
+  for key in ["a", "b"] { flap(edit links, key, 30m) }
+  expect links.advance(at(30m + 145s)).changes == [up("b")]
+  expect links.advance(at(30m + 289s)).changes == []
+  expect links.advance(at(30m + 290s)).changes == [up("a")]
+}
+
+test "a forgotten key isn't released, and starts afresh" {
+  var links = Links.new()
+  flap(edit links, "a", 0s)
+  expect links.forget("a") and not links.forget("a")
+  expect links.next_release() is none and links.published("a") is none
+  expect report(edit links, "a", :up, 0s).changes == [up("a")]
+  expect links.status("a")?.penalty.points == 0.0
 }

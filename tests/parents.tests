@@ -1,6 +1,6 @@
 // Ports on a switch, as a user of the package sees them.
 
-import damper { Change, Damper, Policy, State }
+import damper { Change, Damper, Penalty, Policy, State }
 import ./helpers { at, down, up }
 
 type Ports = Damper<Text, Text>
@@ -91,4 +91,41 @@ test "a quorum of two blames the switch of a pair" {
   var ports = Ports.new(Policy { ..policy, quorum: 2 })
   flap(edit ports, "a b", 0s)
   expect ports.report("a", none, :up, at(0s)).changes == [up("a")]
+}
+
+test "the switch pays once for each wave, and none of its ports pays, not even the first" {
+  var ports = Ports.new(policy)
+  flap(edit ports, "a b c d e", 0s)
+  expect ports.parent_penalty("switch") == Penalty { points: 4000.0, offenses: 1, is_holding: true }
+  for name in "a b c d e".words() {
+    expect ports.status(name)?.penalty == Penalty { points: 0.0, offenses: 0, is_holding: false }
+  }
+}
+
+test "an outage that's reported port by port is still two waves" {
+  var ports = Ports.new(policy)
+  for name in "a b c d e f g".words() {
+    for state in [State.up, :down, :up] { _ = report(edit ports, name, state, 0s) }
+  }
+
+  expect ports.parent_penalty("switch")?.points == 2000.0
+  expect "a b c d e f g".words().all(name => ports.status(name)?.penalty.points == 0.0)
+}
+
+test "a refund takes back an offense too, and leaves a port's own flaps with it" {
+  var ports = Ports.new(policy)
+  _ = report(edit ports, "a b c", :up, 0s)
+  for state in [State.down, :up, :down] { _ = report(edit ports, "a", state, 0s) }
+  expect ports.status("a")?.penalty == Penalty { points: 3000.0, offenses: 1, is_holding: true }
+  _ = report(edit ports, "b c", :down, 0s)
+  expect ports.status("a")?.penalty == Penalty { points: 2000.0, offenses: 0, is_holding: false }
+}
+
+test "a switch is forgotten with its last port" {
+  var ports = Ports.new(policy)
+  flap(edit ports, "a b c", 0s)
+  for name in "a b".words() { ports.forget(name) }
+  expect ports.next_release() == at(2m)
+  ports.forget("c")
+  expect ports.parent_penalty("switch") is none and ports.next_release() is none
 }
