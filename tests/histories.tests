@@ -1,0 +1,161 @@
+// Runs whole histories through a damper. After each call, what a listener has heard is checked
+// against the rules in NOTES.md, and everything that the damper shows is compared with the model.
+
+import damper { Damper, Penalty, Policy, State, Update }
+import random
+import ./helpers { at }
+import ./model { Balance, Model }
+
+type SmallKey = Int where 0 <= it <= 5
+type SmallParent = Int where 0 <= it <= 1
+
+// In half-seconds. The clock may step back.
+type Ticks = Int where -2 <= it <= 400
+
+type Step =
+  | flip(SmallKey)
+  | flip_up_to(SmallKey)
+  | report(SmallKey, SmallParent?, State)
+  | forget(SmallKey)
+  | pass(Ticks)
+  | advance
+  | wake
+
+// No sum of penalties halves to exactly these levels, so the model's rounding can't decide a tie.
+const quick = Policy {
+  limit: 2501,
+  release_level: 701,
+  half_life: 10s,
+  max_hold: 50s,
+  forgive_after: 90s,
+}
+
+const policies = [
+  quick,
+  Policy { ..quick, quorum: 2, window: 0s, max_doublings: 1 },
+  Policy { ..quick, limit: 901, max_hold: 3s, window: 5s },
+  Policy { ..quick, quorum: 4, max_hold: 1h, forgive_after: 0s },
+  Policy { ..quick, max_hold: 0s },
+]
+
+type Run {
+  damper: Damper<Int, Int>,
+  model: Model,
+  clock: Duration = 0s,
+  heard: Map<Int, State> = Map(),
+}
+
+fn Run.new(policy: Policy) -> Run { Run { damper: Damper.new(policy), model: Model.new(policy) } }
+
+fn Run.step(edit self, step: Step) {
+  match step {
+    :flip(key) => @flip(key)
+    :flip_up_to(last) => {
+      for key in 0..=last { @flip(key) }
+    }
+    :report(key, parent, state) => @report(key, parent, state)
+    :forget(key) => {
+      expect @damper.forget(key) == (@heard.swap_remove(key) is not none)
+      @model.forget(key)
+      @compare()
+    }
+    :pass(ticks) => @clock = max(@clock + ticks * 500ms, 0s)
+    :advance => _ = @advance()
+    :wake => if @damper.next_release() is some(time) {
+      @clock = time - at(1us)
+      expect @advance() == 0
+      @clock += 1us
+      expect @advance() > 0
+    }
+  }
+}
+
+fn Run.flip(edit self, key: Int) {
+  match @model.keys.get(key) {
+    some(known) => @report(key, known.parent, if known.reported == :up { :down } else { :up })
+    none => @report(key, 0, :up)
+  }
+}
+
+fn Run.report(edit self, key: Int, parent: Int?, state: State) {
+  @model.report(key, parent, state, @clock.micros())
+  update = @damper.report(key, parent, state, at(@clock))
+  @listen(update)
+}
+
+// Returns how many keys were released.
+fn Run.advance(edit self) -> Int {
+  @model.advance(@clock.micros())
+  update = @damper.advance(at(@clock))
+  @listen(update)
+  update.changes.size
+}
+
+fn Run.listen(edit self, update: Update<Int>) {
+  for change in update.changes {
+    expect change.state == @model.keys[change.key].reported
+    expect @heard.put(change.key, change.state) != change.state
+  }
+
+  for key, known in @model.keys {
+    is_quiet = @model.now - known.changed_at >= @damper.policy.max_hold.micros()
+    if known.reported == :down or is_quiet { expect @heard.get(key) == known.reported }
+  }
+
+  expect update.next_release == @damper.next_release()
+  @compare()
+}
+
+fn Run.compare(self) {
+  var releases = List<MonotonicTime>()
+  for key, known in @model.keys {
+    status = @damper.status(key) else panic("the damper lost key {key}")
+    expect status.reported == known.reported and status.published == known.published
+    expect @heard.get(key) == known.published
+    expect status.release_at == @model.release_at(key).map(time => at(time * 1us))
+    @compare_penalty(status.penalty, @model.key_balance(key))
+    if status.release_at is some(time) { releases.push(time) }
+  }
+
+  expect @damper.next_release() == releases.min()
+  for parent in 0..=1 {
+    penalty = @damper.parent_penalty(parent)
+    expect (penalty is not none) == @model.keys.any((_, known) => known.parent == parent)
+    if penalty is some(found) { @compare_penalty(found, @model.parent_balance(parent)) }
+  }
+}
+
+fn Run.compare_penalty(self, penalty: Penalty, balance: Balance) {
+  expect (penalty.points - balance.points).abs() < 0.000_001
+  expect penalty.offenses == balance.offenses
+  expect penalty.is_holding == (@model.now < balance.held_until)
+}
+
+test "short histories keep the rules and agree with the model" (steps: List<Step>) {
+  for policy in policies {
+    var run = Run.new(policy)
+    run.step(:flip_up_to(5))
+    for step in steps { run.step(step) }
+  }
+}
+
+fn random_step(edit rng: random.Rng) -> Step {
+  key = rng.below(6)
+  match rng.below(40) {
+    0..=13 => :flip(key)
+    14..=19 => :flip_up_to(key)
+    20..=21 => :report(key, SmallParent.of(rng.below(3)), State.all[rng.below(2)])
+    22..=24 => :report(key, 0, State.all[rng.below(2)])
+    25 => :forget(key)
+    26..=33 => :pass(rng.below(10) - 2)
+    34..=35 => :pass(rng.below(400))
+    36 => :advance
+    else => :wake
+  }
+}
+
+// Generated lists are seldom long enough for a key to offend again and be forgiven.
+test "long histories keep the rules and agree with the model" {
+  var run = Run.new(each(policies)), rng = random.new(each(0..6))
+  for _ in 0..400 { run.step(random_step(edit rng)) }
+}

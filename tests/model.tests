@@ -1,0 +1,144 @@
+// A slow damper that shares no code with the real one. It keeps every change with a single payer,
+// and works out each answer from that whole history. Its times are microseconds from the start.
+
+import damper { Policy, State }
+
+// `wave` is the wave that the change was charged to, or none if it was charged to its key. `parent`
+// is cleared when the key leaves it.
+data Event { key: Int, parent: Int?, state: State, time: Int, wave: Int? = none }
+data Wave { parent: Int?, state: State, began: Int, last_joined: Int }
+
+pub data Known { parent: Int?, reported: State, published: State, changed_at: Int }
+pub data Balance { points: F64 = 0.0, offenses: Int = 0, held_until: Int = 0 }
+
+pub type Model {
+  policy: Policy,
+  pub readonly now: Int = 0,
+  pub readonly keys: Map<Int, Known> = Map(),
+  events: List<Event> = [],
+  waves: List<Wave> = [],
+}
+
+pub fn Model.new(policy: Policy) -> Model { Model { policy } }
+
+pub fn Model.report(edit self, key: Int, parent: Int?, state: State, time: Int) {
+  @now = max(@now, time)
+  first = Known { parent, reported: state, published: state, changed_at: @now }
+  if @keys.get_or_insert(key, first).parent != parent { @move(key, parent) }
+  if @keys[key].reported != state {
+    @keys[key] = Known { ..first, published: :down }
+    @events.push(Event { key, parent, state, time: @now })
+    if parent is not none { @blame(key, parent, state) }
+  }
+
+  @advance(time)
+}
+
+pub fn Model.advance(edit self, time: Int) {
+  @now = max(@now, time)
+  for key in @keys.keys() {
+    if @release_at(key) is some(due) and due <= @now { @keys[key].published = :up }
+  }
+}
+
+pub fn Model.forget(edit self, key: Int) {
+  if @keys.has(key) { @move(key, none) }
+  @keys.swap_remove(key)
+  @events.retain(event => event.key != key)
+}
+
+pub fn Model.release_at(self, key: Int) -> Int? {
+  known = @keys[key]
+  if known.published == known.reported { return none }
+  parent_cools = known.parent.map(parent => @parent_balance(parent).held_until) else 0
+  min(max(@key_balance(key).held_until, parent_cools), known.changed_at + @policy.max_hold.micros())
+}
+
+pub fn Model.key_balance(self, key: Int) -> Balance {
+  @balance(
+    @events.filter(event => event.key == key and event.wave is none).map(event => event.time)
+  )
+}
+
+pub fn Model.parent_balance(self, parent: Int) -> Balance {
+  @balance(@waves.filter(wave => wave.parent == parent).map(wave => wave.began))
+}
+
+fn Model.move(edit self, key: Int, parent: Int?) {
+  @keys[key].parent = parent
+  for edit event in @events {
+    if event.key == key { event.parent = none }
+  }
+
+  for edit wave in @waves {
+    if not @keys.any((_, known) => known.parent == wave.parent) { wave.parent = none }
+  }
+}
+
+// Puts the newest event in a wave, if it belongs in one.
+fn Model.blame(edit self, key: Int, parent: Int?, state: State) {
+  since = @now - @policy.window.micros()
+  if @waves.find_last_where(wave => wave.parent == parent and wave.state == state) is some(latest) {
+    is_member =
+      @events.any(event => (event.key, event.parent) == (key, parent) and event.wave == latest)
+    if @waves[latest].last_joined >= since and not is_member {
+      @waves[latest].last_joined = @now
+      @events[@events.size - 1].wave = latest
+      return
+    }
+  }
+
+  var together = List<Int>()
+  for sibling, _ in @keys {
+    index =
+      @events.find_last_where(event => event.key == sibling and event.state == state) else continue
+    event = @events[index]
+    if event.parent == parent and event.time >= since and event.wave is none {
+      together.push(index)
+    }
+  }
+
+  if together.size < @policy.quorum { return }
+  for index in together { @events[index].wave = @waves.size }
+  @waves.push(Wave { parent, state, began: @now, last_joined: @now })
+}
+
+fn Model.balance(self, charges: [Int]) -> Balance {
+  var balance = Balance {}, previous = 0
+  for time in charges {
+    @age(edit balance, previous, time)
+    previous = time
+    balance.points += F64(@policy.penalty)
+    begins_hold = time >= balance.held_until and balance.points > F64(@policy.limit)
+    if begins_hold { balance.offenses += 1 }
+    if begins_hold or time < balance.held_until {
+      halvings = (F64(@policy.release_level) / balance.points).ln() / 0.5.ln()
+      cooling = (halvings * @half_life(balance.offenses)).ceil().to_int() else panic("it's finite")
+      balance.held_until = time + min(cooling, @policy.max_hold.micros())
+    }
+  }
+
+  @age(edit balance, previous, @now)
+  balance
+}
+
+fn Model.age(self, edit balance: Balance, from: Int, to: Int) {
+  forgiven_at = balance.held_until + @policy.forgive_after.micros()
+  var time = from
+  if balance.offenses > 0 and forgiven_at <= to {
+    balance.points *= 0.5.pow(F64(forgiven_at - time) / @half_life(balance.offenses))
+    balance.offenses = 0
+    time = forgiven_at
+  }
+
+  balance.points *= 0.5.pow(F64(to - time) / @half_life(balance.offenses))
+}
+
+fn Model.half_life(self, offenses: Int) -> F64 {
+  var half_life = F64(@policy.half_life.micros())
+  for repeat in 1..max(offenses, 1) {
+    if repeat <= @policy.max_doublings { half_life *= 2.0 }
+  }
+
+  half_life
+}
