@@ -6,7 +6,7 @@
 pub module
 
 import ./src/account { Account }
-import ./src/entry as entries { Entry }
+import ./src/entry as entries { Entry, Phase }
 import ./src/parent { Parent }
 import ./src/policy as policies
 import ./src/schedule { Schedule, Wait }
@@ -57,6 +57,14 @@ pub fn Damper.new(policy: Policy = Policy {}) -> Damper<K, P> fails PolicyError 
 // it's safe to report every poll. Naming another parent, or none, moves the key with its own
 // penalty. A time that's earlier than one already given counts as that one.
 pub fn Damper.report(edit self, key: K, parent: P?, state: State, now: MonotonicTime) -> Update<K> {
+  claim @reported(key) == state
+  claim every other: K {
+    other == key or @reported(other) == (old self).reported(other)
+  }
+
+  claim if state == :down { @published(key) == :down }
+  claim lists_the_news(result.changes, old self, self)
+
   @now = max(@now, now)
 
   // The report is recorded before anything is released, so that an overdue recovery isn't
@@ -71,6 +79,9 @@ pub fn Damper.report(edit self, key: K, parent: P?, state: State, now: Monotonic
 
 // Releases the keys that are due by `now`, earliest first.
 pub fn Damper.advance(edit self, now: MonotonicTime) -> Update<K> {
+  claim every key: K { @reported(key) == (old self).reported(key) }
+  claim lists_the_news(result.changes, old self, self)
+
   @now = max(@now, now)
   changes = @release_due()
   Update { changes, next_release: @next_release() }
@@ -116,6 +127,10 @@ fn Damper.penalty_of(self, account: Account) -> Penalty {
 }
 
 fn Damper.record(edit self, key: K, parent: P?, state: State) {
+  claim @reported(key) == state
+  claim @published(key) == state or @published(key) == (old self).published(key)
+  claim every other: K { other == key or @phase(other) == (old self).phase(other) }
+
   if not @keys.has(key) {
     @keys[key] = Entry.new(parent, state, @now)
     @join(parent)
@@ -146,7 +161,11 @@ fn Damper.judge(edit self, key: K, parent: P?, state: State) -> Verdict<K> {
 }
 
 fn Damper.refund(edit self, siblings: [K], state: State) {
+  claim every key: K { @phase(key) == (old self).phase(key) }
+
   for sibling in siblings {
+    invariant every key: K { @phase(key) == (old self).phase(key) }
+
     @keys[sibling].refund(state)
     @reschedule(sibling)
   }
@@ -175,8 +194,16 @@ fn Damper.wait_for(self, entry: Entry<P>) -> Wait {
 }
 
 fn Damper.release_due(edit self) -> List<Change<K>> {
+  claim every key: K { @reported(key) == (old self).reported(key) }
+  claim every change in result { change.state == :up }
+  claim lists_the_news(result, old self, self)
+
   var changes = List<Change<K>>()
   while @schedule.first() is some(timer) and timer.time <= @now {
+    invariant every key: K { @reported(key) == (old self).reported(key) }
+    invariant every change in changes { change.state == :up }
+    invariant lists_the_news(changes, old self, self)
+
     edit entry = @keys[timer.key]
     entry.release()
     @schedule.remove(timer.key, entry.parent)
@@ -204,4 +231,28 @@ fn Damper.leave(edit self, key: K) {
   name = parent else return
   @parents[name].remove_key(key)
   if @parents[name].key_count == 0 { @parents.swap_remove(name) }
+}
+
+// The claims above are written in terms of these definitions, which are never compiled.
+
+spec fn Damper.phase(self, key: K) -> Phase? { @keys.get(key)?.phase }
+pub spec fn Damper.reported(self, key: K) -> State? { (try @keys.get(key)).phase.reported }
+
+// The changes name each key whose published state differs, once and in its latest state.
+pub spec fn lists_the_news<K: Key + Copy + Owned, P: Key + Copy + Owned>(
+  changes: [Change<K>],
+  before: Damper<K, P>,
+  after: Damper<K, P>,
+) -> Bool {
+  (every change in changes {
+    after.reported(change.key) == change.state
+      and after.published(change.key) == change.state
+      and before.published(change.key) != change.state
+  })
+    and (every key: K {
+      after.published(key) == before.published(key) or any change in changes { change.key == key }
+    })
+    and every i in 0..changes.size {
+      every j in 0..i { changes[i].key != changes[j].key }
+    }
 }
