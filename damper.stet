@@ -6,11 +6,13 @@
 pub module
 
 import ./src/account { Account }
-import ./src/entry as entries { Entry, Phase }
+import ./src/entry as entries { Entry }
 import ./src/parent { Parent }
 import ./src/policy as policies
 import ./src/schedule { Schedule, Wait }
 import ./src/waves { Verdict }
+
+pub type Phase = entries.Phase
 
 pub type Policy = policies.Policy
 pub type PolicyError = policies.PolicyError
@@ -44,8 +46,14 @@ pub type Damper<K: Key + Copy + Owned, P: Key + Copy + Owned> {
   parents: Map<P, Parent<K>>,
   schedule: Schedule<K, P>,
 }
+  claim every pub method { @policy == old @policy }
+  claim every pub method {
+    if (old self).is_valid() { @is_valid() }
+  }
 
 pub fn Damper.new(policy: Policy = Policy {}) -> Damper<K, P> fails PolicyError {
+  claim if succeeds { result.is_valid() and result.policy == policy }
+
   policies.check(policy)
   now = MonotonicTime.distant_past()
   Damper { policy, now, keys: Map(), parents: Map(), schedule: Schedule.new() }
@@ -64,6 +72,16 @@ pub fn Damper.report(edit self, key: K, parent: P?, state: State, now: Monotonic
 
   claim if state == :down { @published(key) == :down }
   claim lists_the_news(result.changes, old self, self)
+  claim if (old self).is_valid() { @keeps_max_hold(now, result.next_release) }
+
+  // Only a key's own change restarts its quiet time.
+  claim every other: K {
+    if @reported(other) == (old self).reported(other) {
+      @quiet_since(other) == (old self).quiet_since(other)
+    } else {
+      @quiet_since(other) == max(old @now, now)
+    }
+  }
 
   @now = max(@now, now)
 
@@ -80,7 +98,9 @@ pub fn Damper.report(edit self, key: K, parent: P?, state: State, now: Monotonic
 // Releases the keys that are due by `now`, earliest first.
 pub fn Damper.advance(edit self, now: MonotonicTime) -> Update<K> {
   claim every key: K { @reported(key) == (old self).reported(key) }
+  claim every key: K { @quiet_since(key) == (old self).quiet_since(key) }
   claim lists_the_news(result.changes, old self, self)
+  claim if (old self).is_valid() { @keeps_max_hold(now, result.next_release) }
 
   @now = max(@now, now)
   changes = @release_due()
@@ -112,6 +132,11 @@ pub fn Damper.parent_penalty(self, parent: P) -> Penalty? {
 // Drops a key that no longer exists, along with any recovery that's withheld, and returns false if
 // it was unknown. Other keys' release times stay as they were.
 pub fn Damper.forget(edit self, key: K) -> ignorable Bool {
+  claim result == ((old self).published(key) is not none) and @published(key) is none
+  claim every other: K {
+    other == key or @standing(other) == (old self).standing(other)
+  }
+
   if not @keys.has(key) { return false }
   @leave(key)
   @keys.swap_remove(key)
@@ -129,7 +154,13 @@ fn Damper.penalty_of(self, account: Account) -> Penalty {
 fn Damper.record(edit self, key: K, parent: P?, state: State) {
   claim @reported(key) == state
   claim @published(key) == state or @published(key) == (old self).published(key)
-  claim every other: K { other == key or @phase(other) == (old self).phase(other) }
+  claim @quiet_since(key)
+    == if (old self).reported(key) == state { (old self).quiet_since(key) } else { @now }
+  claim every other: K {
+    other == key or @standing(other) == (old self).standing(other)
+  }
+
+  claim if (old self).is_valid() { @is_valid() }
 
   if not @keys.has(key) {
     @keys[key] = Entry.new(parent, state, @now)
@@ -143,6 +174,16 @@ fn Damper.record(edit self, key: K, parent: P?, state: State) {
 
 // Records a change, and charges it to either the key or its parent.
 fn Damper.flip(edit self, key: K, state: State) {
+  require @keys.has(key) and @keys[key].phase.reported != state
+
+  claim @keys.has(key) and @quiet_since(key) == @now
+  claim @keys[key].phase == if state == :up { :withheld } else { :down }
+  claim every other: K {
+    other == key or @standing(other) == (old self).standing(other)
+  }
+
+  claim if (old self).is_valid() { @is_valid() }
+
   parent = @keys[key].parent
   verdict = @judge(key, parent, state)
   @keys[key].flip(is_charged: verdict is :alone, now: @now, policy: @policy)
@@ -161,10 +202,12 @@ fn Damper.judge(edit self, key: K, parent: P?, state: State) -> Verdict<K> {
 }
 
 fn Damper.refund(edit self, siblings: [K], state: State) {
-  claim every key: K { @phase(key) == (old self).phase(key) }
+  claim every key: K { @standing(key) == (old self).standing(key) }
+  claim if (old self).is_valid() { @is_valid() }
 
   for sibling in siblings {
-    invariant every key: K { @phase(key) == (old self).phase(key) }
+    invariant every key: K { @standing(key) == (old self).standing(key) }
+    invariant if (old self).is_valid() { @is_valid() }
 
     @keys[sibling].refund(state)
     @reschedule(sibling)
@@ -197,12 +240,17 @@ fn Damper.release_due(edit self) -> List<Change<K>> {
   claim every key: K { @reported(key) == (old self).reported(key) }
   claim every change in result { change.state == :up }
   claim lists_the_news(result, old self, self)
+  claim every key: K { @quiet_since(key) == (old self).quiet_since(key) }
+  claim if (old self).is_valid() { @is_valid() }
+  claim if @next_release() is some(time) { time > @now }
 
   var changes = List<Change<K>>()
   while @schedule.first() is some(timer) and timer.time <= @now {
     invariant every key: K { @reported(key) == (old self).reported(key) }
     invariant every change in changes { change.state == :up }
     invariant lists_the_news(changes, old self, self)
+    invariant every key: K { @quiet_since(key) == (old self).quiet_since(key) }
+    invariant if (old self).is_valid() { @is_valid() }
 
     edit entry = @keys[timer.key]
     entry.release()
@@ -214,6 +262,9 @@ fn Damper.release_due(edit self) -> List<Change<K>> {
 }
 
 fn Damper.move(edit self, key: K, parent: P?) {
+  claim every other: K { @standing(other) == (old self).standing(other) }
+  claim if (old self).is_valid() { @is_valid() }
+
   @leave(key)
   @keys[key].parent = parent
   @join(parent)
@@ -235,8 +286,33 @@ fn Damper.leave(edit self, key: K) {
 
 // The claims above are written in terms of these definitions, which are never compiled.
 
-spec fn Damper.phase(self, key: K) -> Phase? { @keys.get(key)?.phase }
 pub spec fn Damper.reported(self, key: K) -> State? { (try @keys.get(key)).phase.reported }
+pub spec fn Damper.quiet_since(self, key: K) -> MonotonicTime? { @keys.get(key)?.changed_at }
+
+// The parts of a key that refunds, moves and its siblings' changes leave alone.
+pub spec fn Damper.standing(self, key: K) -> (Phase, MonotonicTime)? {
+  entry = try @keys.get(key)
+  (entry.phase, entry.changed_at)
+}
+
+// Each withheld key has a deadline, which is `max_hold` after its last change.
+pub spec fn Damper.is_valid(self) -> Bool {
+  every key: K {
+    if @standing(key) is some((:withheld, since)) {
+      @schedule.deadline(key) == since + @policy.max_hold
+    }
+  }
+}
+
+// A key that isn't published in its latest state has a release to come, which is no later than
+// `max_hold` after its last change. So no key that has been quiet for that long is withheld.
+pub spec fn Damper.keeps_max_hold(self, now: MonotonicTime, next_release: MonotonicTime?) -> Bool {
+  every key: K {
+    if @quiet_since(key) is some(since) and @published(key) != @reported(key) {
+      next_release is some(time) and now < time <= since + @policy.max_hold
+    }
+  }
+}
 
 // The changes name each key whose published state differs, once and in its latest state.
 pub spec fn lists_the_news<K: Key + Copy + Owned, P: Key + Copy + Owned>(

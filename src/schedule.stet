@@ -31,8 +31,15 @@ pub fn Schedule.new() -> Schedule<K, P> {
   Schedule { deadlines: Timers.new(), lines: Map(), fronts: Timers.new() }
 }
 
+pub spec fn Schedule.deadline(self, key: K) -> MonotonicTime? { @deadlines.get(key) }
+
 // Adds a key, or replaces its wait. To give it another parent, remove it first.
 pub fn Schedule.put(edit self, key: K, parent: P?, wait: Wait) {
+  claim @deadline(key) == wait.deadline
+  claim every other: K {
+    other == key or @deadline(other) == (old self).deadline(other)
+  }
+
   @deadlines.set(key, wait.deadline)
   new_line = Line<K> { parent_cools_at: wait.parent_cools_at, keys: Timers.new() }
   @lines.get_or_insert(parent, new_line).keys.set(key, wait.key_cools_at)
@@ -40,6 +47,10 @@ pub fn Schedule.put(edit self, key: K, parent: P?, wait: Wait) {
 }
 
 pub fn Schedule.remove(edit self, key: K, parent: P?) {
+  claim every other: K {
+    other == key or @deadline(other) == (old self).deadline(other)
+  }
+
   @deadlines.cancel(key)
   edit line = @lines.get(parent) else return
   line.keys.cancel(key)
@@ -55,6 +66,10 @@ pub fn Schedule.hold_parent(edit self, parent: P?, until: MonotonicTime) {
 
 // Returns the key whose wait ends first.
 pub fn Schedule.first(self) -> Timer<K>? {
+  claim every key: K {
+    if @deadline(key) is some(deadline) { result is some(first) and first.time <= deadline }
+  }
+
   overdue = try @deadlines.first()
   front = @fronts.first() else panic("a key that has a deadline is in a line")
   if overdue.time < front.time { return overdue }

@@ -11,8 +11,13 @@ pub type Timers<K: Key + Copy + Owned> {
   queue: SortedMap<Slot, K>,
   next_serial: Int,
 }
+  claim @queue.is_valid()
+  claim every key, slot in @slots { @queue.get(slot) == key and slot.1 < @next_serial }
+  claim every entry in @queue.entries() { @slots.get(entry.value) == entry.key }
 
 pub fn Timers.new() -> Timers<K> {
+  claim every key: K { result.get(key) is none }
+
   Timers { slots: Map(), queue: SortedMap.new(), next_serial: 0 }
 }
 
@@ -20,6 +25,9 @@ pub fn Timers.get(self, key: K) -> MonotonicTime? { (try @slots.get(key)).0 }
 
 // Sets a key's timer, in place of any that it had.
 pub fn Timers.set(edit self, key: K, time: MonotonicTime) {
+  claim @get(key) == time
+  claim every other: K { other == key or @get(other) == (old self).get(other) }
+
   slot = (time, @next_serial)
   @next_serial += 1
   if @slots.put(key, slot) is some(replaced) { _ = @queue.remove(replaced) }
@@ -27,12 +35,20 @@ pub fn Timers.set(edit self, key: K, time: MonotonicTime) {
 }
 
 pub fn Timers.cancel(edit self, key: K) {
+  claim @get(key) is none
+  claim every other: K { other == key or @get(other) == (old self).get(other) }
+
   if @slots.swap_remove(key) is some(slot) { _ = @queue.remove(slot) }
 }
 
 pub data Timer<K> { key: K, time: MonotonicTime }
 
 pub fn Timers.first(self) -> Timer<K>? {
+  claim if result is some(first) { @get(first.key) == first.time }
+  claim every key: K {
+    if @get(key) is some(time) { result is some(first) and first.time <= time }
+  }
+
   entry = try @queue.first()
   Timer { key: entry.value, time: entry.key.0 }
 }
