@@ -184,6 +184,26 @@ fn Damper.flip(edit self, key: K, state: State) {
 
   claim if (old self).is_valid() { @is_valid() }
 
+  // The key pays, or else its change is in a wave of its parent's. A key whose change enters a wave
+  // isn't left paying for it, even if it was charged before the wave was known.
+  claim if @keys[key].parent is some(name) {
+    spec before = (old @parents)[name]
+    spec after = @parents[name]
+    spec parent_paid = not identical(after.account, before.account)
+    (@keys[key].is_charged_for(state) or after.wave_has(key, state)) and every member: K {
+      if after.wave_has(member, state) and (parent_paid or not before.wave_has(member, state)) {
+        @is_spared(member, state)
+      }
+    }
+  } else {
+    @keys[key].is_charged_for(state)
+  }
+
+  // If the key pays, no parent does.
+  claim @is_spared(key, state) or every name: P {
+    identical(@parents.get(name)?.account, (old @parents).get(name)?.account)
+  }
+
   parent = @keys[key].parent
   verdict = @judge(key, parent, state)
   @keys[key].flip(is_charged: verdict is :alone, now: @now, policy: @policy)
@@ -202,10 +222,25 @@ fn Damper.judge(edit self, key: K, parent: P?, state: State) -> Verdict<K> {
 }
 
 fn Damper.refund(edit self, siblings: [K], state: State) {
+  claim every key: K {
+    @is_spared(key, state) == (siblings.has(key) or (old self).is_spared(key, state))
+  }
+
+  claim every key: K {
+    identical(
+      @keys.get(key).map(entry => entry.parent),
+      (old @keys).get(key).map(entry => entry.parent),
+    )
+  }
+
   claim every key: K { @standing(key) == (old self).standing(key) }
   claim if (old self).is_valid() { @is_valid() }
 
-  for sibling in siblings {
+  for index, sibling in siblings {
+    invariant every key: K {
+      @is_spared(key, state) == (siblings[..index].has(key) or (old self).is_spared(key, state))
+    }
+
     invariant every key: K { @standing(key) == (old self).standing(key) }
     invariant if (old self).is_valid() { @is_valid() }
 
@@ -288,6 +323,11 @@ fn Damper.leave(edit self, key: K) {
 
 pub spec fn Damper.reported(self, key: K) -> State? { (try @keys.get(key)).phase.reported }
 pub spec fn Damper.quiet_since(self, key: K) -> MonotonicTime? { @keys.get(key)?.changed_at }
+
+// Whether a known key pays nothing for its latest change to this state.
+spec fn Damper.is_spared(self, key: K, state: State) -> Bool {
+  @keys.get(key) is some(entry) and not entry.is_charged_for(state)
+}
 
 // The parts of a key that refunds, moves and its siblings' changes leave alone.
 pub spec fn Damper.standing(self, key: K) -> (Phase, MonotonicTime)? {

@@ -22,7 +22,7 @@ pub type Entry<P: Owned> {
   // refunded along with any hold or offense that they caused. Earlier charges are settled.
   fall_charge: MonotonicTime? = none,
   recovery_charge: MonotonicTime? = none,
-  settled: Account = Account.new(),
+  pub readonly settled: Account = Account.new(),
 }
 
 // A key begins in the state of its first report, which is published and isn't charged.
@@ -30,8 +30,18 @@ pub fn Entry.new(take parent: P?, state: State, now: MonotonicTime) -> Entry<P> 
   Entry { parent, phase: if state == :up { :up } else { :down }, changed_at: now }
 }
 
+// Whether the key is charged for its latest change to this state.
+pub spec fn Entry.is_charged_for(self, state: State) -> Bool {
+  (if state == :down { @fall_charge } else { @recovery_charge }) is not none
+}
+
 // Records a change to the other state. A recovery is withheld until `release` is called.
 pub fn Entry.flip(edit self, is_charged: Bool, now: MonotonicTime, policy: Policy) {
+  // A charge that was waived or refunded doesn't come back when its turn comes to be settled.
+  claim (old self).is_charged_for(@phase.reported) or identical(@settled, old @settled)
+  claim @is_charged_for(@phase.reported) == is_charged
+  claim @is_charged_for((old @phase).reported) == (old self).is_charged_for((old @phase).reported)
+
   edit charge = if @phase == :down { @recovery_charge } else { @fall_charge }
   if charge is some(time) { @settled.charge(time, policy) }
   charge = if is_charged { now } else { none }
@@ -55,6 +65,8 @@ pub fn Entry.refund(edit self, state: State) {
 
 // Everything that the key is charged with, settled or not.
 pub fn Entry.account(self, policy: Policy) -> Account {
+  claim @is_charged_for(:down) or @is_charged_for(:up) or identical(result, @settled)
+
   oldest_first = match @phase.reported {
     :down => [@recovery_charge, @fall_charge]
     :up => [@fall_charge, @recovery_charge]

@@ -39,3 +39,8 @@ pub fn Parent.remove_key(edit self, key: K) {
   @falls.remove(key)
   @recoveries.remove(key)
 }
+
+// Whether a key is in the latest wave to this state.
+pub spec fn Parent.wave_has(self, key: K, state: State) -> Bool {
+  if state == :down { @falls.members.has(key) } else { @recoveries.members.has(key) }
+}

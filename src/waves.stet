@@ -19,13 +19,21 @@ pub type Waves<K: Key + Copy + Owned> {
   suspects: List<Suspect<K>>,
 
   // The keys in the latest wave, and when the last of them joined.
-  members: Set<K>,
+  pub readonly members: Set<K>,
   last_joined_at: MonotonicTime?,
 }
 
 pub fn Waves.new() -> Waves<K> { Waves { suspects: [], members: Set(), last_joined_at: none } }
 
 pub fn Waves.observe(edit self, key: K, now: MonotonicTime, policy: Policy) -> Verdict<K> {
+  claim every member: K {
+    @members.has(member) == match result {
+      :alone => (old @members).has(member)
+      :joined => member == key or (old @members).has(member)
+      :began(siblings) => member == key or siblings.has(member)
+    }
+  }
+
   @suspects.retain(suspect => suspect.key != key and now - suspect.changed_at <= policy.window)
   if @last_joined_at is some(time) and now - time <= policy.window and not @members.has(key) {
     @members.add(key)
