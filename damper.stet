@@ -6,13 +6,11 @@
 pub module
 
 import ./src/account { Account }
-import ./src/entry as entries { Entry }
+import ./src/entry as entries { Entry, Phase }
 import ./src/parent { Parent }
 import ./src/policy as policies
 import ./src/schedule { Schedule, Wait }
 import ./src/waves { Verdict }
-
-pub type Phase = entries.Phase
 
 pub type Policy = policies.Policy
 pub type PolicyError = policies.PolicyError
@@ -65,7 +63,7 @@ pub fn Damper.new(policy: Policy = Policy {}) -> Damper<K, P> fails PolicyError 
 // it's safe to report every poll. Naming another parent, or none, moves the key with its own
 // penalty. A time that's earlier than one already given counts as that one.
 pub fn Damper.report(edit self, key: K, parent: P?, state: State, now: MonotonicTime) -> Update<K> {
-  claim @reported(key) == state
+  claim @now == max(old @now, now) and @reported(key) == state
   claim every other: K {
     other == key or @reported(other) == (old self).reported(other)
   }
@@ -97,6 +95,7 @@ pub fn Damper.report(edit self, key: K, parent: P?, state: State, now: Monotonic
 
 // Releases the keys that are due by `now`, earliest first.
 pub fn Damper.advance(edit self, now: MonotonicTime) -> Update<K> {
+  claim @now == max(old @now, now)
   claim every key: K { @reported(key) == (old self).reported(key) }
   claim every key: K { @quiet_since(key) == (old self).quiet_since(key) }
   claim lists_the_news(result.changes, old self, self)
@@ -134,7 +133,7 @@ pub fn Damper.parent_penalty(self, parent: P) -> Penalty? {
 pub fn Damper.forget(edit self, key: K) -> ignorable Bool {
   claim result == ((old self).published(key) is not none) and @published(key) is none
   claim every other: K {
-    other == key or @standing(other) == (old self).standing(other)
+    other == key or identical(@keys.get(other), (old @keys).get(other))
   }
 
   if not @keys.has(key) { return false }
@@ -184,9 +183,9 @@ fn Damper.flip(edit self, key: K, state: State) {
 
   claim if (old self).is_valid() { @is_valid() }
 
-  // The key pays, or else its change is in a wave of its parent's. A key whose change enters a wave
-  // isn't left paying for it, even if it was charged before the wave was known.
-  claim if @keys[key].parent is some(name) {
+  // Either the key pays, or it's in its parent's wave. No key is left paying for a change that
+  // enters a wave, even if it was charged before the wave was known.
+  claim if (old @keys)[key].parent is some(name) {
     spec before = (old @parents)[name]
     spec after = @parents[name]
     spec parent_paid = not identical(after.account, before.account)
@@ -224,13 +223,6 @@ fn Damper.judge(edit self, key: K, parent: P?, state: State) -> Verdict<K> {
 fn Damper.refund(edit self, siblings: [K], state: State) {
   claim every key: K {
     @is_spared(key, state) == (siblings.has(key) or (old self).is_spared(key, state))
-  }
-
-  claim every key: K {
-    identical(
-      @keys.get(key).map(entry => entry.parent),
-      (old @keys).get(key).map(entry => entry.parent),
-    )
   }
 
   claim every key: K { @standing(key) == (old self).standing(key) }
@@ -277,7 +269,7 @@ fn Damper.release_due(edit self) -> List<Change<K>> {
   claim lists_the_news(result, old self, self)
   claim every key: K { @quiet_since(key) == (old self).quiet_since(key) }
   claim if (old self).is_valid() { @is_valid() }
-  claim if @next_release() is some(time) { time > @now }
+  claim if @schedule.first() is some(first) { first.time > @now }
 
   var changes = List<Change<K>>()
   while @schedule.first() is some(timer) and timer.time <= @now {
@@ -330,7 +322,7 @@ spec fn Damper.is_spared(self, key: K, state: State) -> Bool {
 }
 
 // The parts of a key that refunds, moves and its siblings' changes leave alone.
-pub spec fn Damper.standing(self, key: K) -> (Phase, MonotonicTime)? {
+spec fn Damper.standing(self, key: K) -> (Phase, MonotonicTime)? {
   entry = try @keys.get(key)
   (entry.phase, entry.changed_at)
 }
