@@ -159,3 +159,29 @@ test "long histories keep the rules and agree with the model" {
   var run = Run.new(each(policies)), rng = random.new(each(0..6))
   for _ in 0..400 { run.step(random_step(edit rng)) }
 }
+
+test "the most extreme policies and times still release every key" {
+  most = Int.max_value()
+  lengths = [1us, Duration.from_ms(most)]
+  limit = each(2, most)
+  policy = Policy {
+    penalty: each(1, most),
+    limit,
+    release_level: each(1, limit - 1),
+    half_life: each(lengths),
+    max_hold: each(lengths),
+    max_doublings: most,
+    forgive_after: each(lengths),
+    window: each(lengths),
+  }
+
+  var links = Damper<Int, Int>.new(policy)
+  for time in [MonotonicTime.distant_past(), at(0s), MonotonicTime.distant_future() - 1us] {
+    for state in [State.up, :down, :up, :down, :up] {
+      for key in 0..4 { _ = links.report(key, key / 3, state, time) }
+    }
+
+    expect links.advance(time + policy.max_hold).next_release is none
+    for key in 0..4 { expect links.published(key) == :up }
+  }
+}

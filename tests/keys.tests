@@ -106,3 +106,11 @@ test "a forgotten key isn't released, and starts afresh" {
   expect report(edit links, "a", :up, 0s).changes == [up("a")]
   expect links.status("a")?.penalty.points == 0.0
 }
+
+test "the end of time releases every key, and nothing is withheld there" {
+  var links = Links.new(Policy { max_hold: Duration.from_ms(Int.max_value()) })
+  flap(edit links, "a", 0s)
+  expect links.advance(MonotonicTime.distant_future()).changes == [up("a")]
+  flap(edit links, "a", 0s)
+  expect links.published("a") == :up and links.next_release() is none
+}
