@@ -16,3 +16,16 @@ SPEC.md leaves these open. Each has the answer that the package gives today.
 4. What I'm given to publish is true and is news: it's the key's latest state, and not what I last published for it.
 5. If I sleep until the next release time, I miss no release, and I don't wake for nothing.
 6. A key that's over the limit, or whose parent is, isn't published as recovered until that has cooled or rule 2 releases it.
+
+## Other rules
+- A key's first report is published at once and costs nothing, even under a parent that's over the limit.
+- Repeating a key's state costs nothing, and doesn't restart its quiet time.
+- A time that's earlier than one already given counts as that one, since refusing it could lose a fall.
+- A report is recorded before overdue keys are released. So if `advance` is late, a key that has since fallen, or whose parent has since been blamed, isn't published as up first.
+- Points have no ceiling, and a release by `max_hold` doesn't clear them. If they're still high, the next change begins a new hold.
+- A hold counts as an offense even if the key stays down all through it. Parents learn and are forgiven as keys are.
+- The first keys of a wave are charged until the quorum is reached, and then refunded, along with any hold or offense that the charge caused. Only a key's latest fall and latest recovery can be refunded.
+- A recovery that has been published is never taken back, even if it turns out to be in the wave that takes the parent over the limit.
+- A wave stays open while each new key joins within `window` of the last. A key joins it only once, and its further changes are its own unless they make a new wave.
+- A report that names another parent, or none, moves the key. It keeps its own penalty, and leaves its old parent's hold behind.
+- A parent's penalty is forgotten when its last key moves or is forgotten. Forgetting a key publishes nothing.
