@@ -25,7 +25,7 @@ fn main() {
   }
 
   while ports.next_release() is some(time) {
-    _ = tasks.sleep(time - Clock.monotonic())
+    if tasks.sleep(time - Clock.monotonic()) is not :woke { return }
     update = ports.advance(Clock.monotonic())
     for change in update.changes { Console.print("{change.key} is {change.state}") }
   }
