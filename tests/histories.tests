@@ -38,11 +38,16 @@ const policies = [
   Policy { ..quick, max_hold: 0s },
 ]
 
+type Payer = key(Int) | parent(Int)
+
 type Run {
   damper: Damper<Int, Int>,
   model: Model,
   clock: Duration = 0s,
   heard: Map<Int, State> = Map(),
+
+  // Those that have shown points over the limit, and haven't since shown the release level.
+  hot: Set<Payer> = Set(),
 }
 
 fn Run.new(policy: Policy) -> Run { Run { damper: Damper.new(policy), model: Model.new(policy) } }
@@ -78,28 +83,67 @@ fn Run.flip(edit self, key: Int) {
 }
 
 fn Run.report(edit self, key: Int, parent: Int?, state: State) {
+  before = @penalties()
   @model.report(key, parent, state, @clock.micros())
   update = @damper.report(key, parent, state, at(@clock))
+  @follow_holds(before)
   @listen(update)
 }
 
 // Returns how many keys were released.
 fn Run.advance(edit self) -> Int {
+  before = @penalties()
   @model.advance(@clock.micros())
   update = @damper.advance(at(@clock))
+  @follow_holds(before)
   @listen(update)
   update.changes.size
 }
 
+// What each key and parent would show at the clock's time, if nothing were reported.
+fn Run.penalties(self) -> Map<Payer, Penalty> {
+  var later = copy @damper, penalties = Map<Payer, Penalty>()
+  _ = later.advance(at(@clock))
+  for id in 0..=5 {
+    if later.status(id) is some(status) { penalties[:key(id)] = status.penalty }
+    if later.parent_penalty(id) is some(penalty) { penalties[:parent(id)] = penalty }
+  }
+
+  penalties
+}
+
+// Works out who is hot from the points alone, so that it can't share a mistake about when a hold
+// ends with the damper or the model.
+fn Run.follow_holds(edit self, before: Map<Payer, Penalty>) {
+  policy = @damper.policy
+  @hot.retain(payer => before.get(payer) is some(was) and was.points > F64(policy.release_level))
+  for payer, penalty in @penalties() {
+    // A refund may take a hold back with it, and only the model knows whether it should.
+    is_refunded = before.get(payer) is some(was) and penalty.points < was.points
+    if is_refunded and not penalty.is_holding { @hot.swap_remove(payer) }
+
+    was_hot = @hot.has(payer)
+    if penalty.points > F64(policy.limit) { @hot.add(payer) }
+    expect penalty.is_holding == @hot.has(payer)
+    if was_hot and not is_refunded { expect penalty.offenses == before[payer].offenses }
+  }
+}
+
+fn Run.is_quiet(self, key: Int) -> Bool {
+  @model.now - @model.keys[key].changed_at >= @damper.policy.max_hold.micros()
+}
+
 fn Run.listen(edit self, update: Update<Int>) {
   for change in update.changes {
-    expect change.state == @model.keys[change.key].reported
+    known = @model.keys[change.key]
+    is_hot = @hot.has(:key(change.key)) or known.parent is some(name) and @hot.has(:parent(name))
+    if is_hot and @heard.get(change.key) == :down { expect @is_quiet(change.key) }
+    expect change.state == known.reported
     expect @heard.put(change.key, change.state) != change.state
   }
 
   for key, known in @model.keys {
-    is_quiet = @model.now - known.changed_at >= @damper.policy.max_hold.micros()
-    if known.reported == :down or is_quiet { expect @heard.get(key) == known.reported }
+    if known.reported == :down or @is_quiet(key) { expect @heard.get(key) == known.reported }
   }
 
   expect update.next_release == @damper.next_release()

@@ -114,7 +114,7 @@ fn Model.balance(self, charges: [Int]) -> Balance {
     if begins_hold or time < balance.held_until {
       halvings = (F64(@policy.release_level) / balance.points).ln() / 0.5.ln()
       cooling = (halvings * @half_life(balance.offenses)).ceil().to_int() else panic("it's finite")
-      balance.held_until = time + min(cooling, @policy.max_hold.micros())
+      balance.held_until = time + cooling
     }
   }
 
