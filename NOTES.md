@@ -1,13 +1,7 @@
 # Notes
 
 ## Open questions
-SPEC.md leaves these open. Each has the answer that the package gives today.
-
-- **Is a fall published again when the recovery before it was withheld?** No. Listeners were last told "down", which is true again, and repeating it would be the churn that the package is there to stop.
-- **What is "together"?** `quorum` different keys of one parent change to the same state within `window`.
-- **What does the parent pay?** One penalty for the whole wave, however many keys are in it. Otherwise one reboot of a large switch would count as heavy flapping.
-- **Is a parent a key too?** No. It has a penalty but no state, and it withholds only its own keys. A switch can also be reported as a key, under its rack, and then has a separate penalty in each role.
-- **Does the maximum holding time apply while the parent is still flapping?** Yes. It runs from the key's own last change, whatever its siblings do.
+None.
 
 ## Rules that must always hold
 1. When my key goes down, listeners know at once. Only a recovery is ever withheld.
@@ -15,15 +9,21 @@ SPEC.md leaves these open. Each has the answer that the package gives today.
 3. A change that's charged to a parent is never also charged to its child.
 4. What I'm given to publish is true and is news: it's the key's latest state, and not what I last published for it.
 5. If I sleep until the next release time, I miss no release, and I don't wake for nothing.
-6. A key that's over the limit, or whose parent is, isn't published as recovered until that has cooled or rule 2 releases it.
+6. While a key or its parent hasn't cooled after going over the limit, the key's recovery is published only once it has been quiet for the maximum holding time.
 
 ## Other rules
 - A key's first report is published at once and costs nothing, even under a parent that's over the limit.
 - Repeating a key's state costs nothing, and doesn't restart its quiet time.
 - A time that's earlier than one already given counts as that one, since refusing it could lose a fall.
 - A report is recorded before overdue keys are released. So if `advance` is late, a key that has since fallen, or whose parent has since been blamed, isn't published as up first.
-- Points have no ceiling, and a release by `max_hold` doesn't clear them. If they're still high, the next change begins a new hold.
+- A fall isn't published again when the recovery before it was withheld, since listeners were last told "down".
+- Points have no ceiling. A hold lasts until they've decayed to `release_level`, and is shown as holding until then.
+- `max_hold` runs from a key's own last change, whatever its siblings do. It ends neither the key's hold nor its parent's, so a later recovery during that hold is withheld again.
+- A charge during a hold lengthens it, and isn't a new offense. Forgiveness counts from when the hold ends.
+- A hold that's too long for the clock lasts to the end of time. At that last instant nothing is held.
 - A hold counts as an offense even if the key stays down all through it. Parents learn and are forgiven as keys are.
+- A wave begins when `quorum` different keys of one parent change to the same state within `window`. The parent pays one penalty for it, however many keys are in it.
+- A parent has a penalty but no state, and withholds only its own keys. A switch can also be reported as a key, under its rack, and then has a separate penalty in each role.
 - The first keys of a wave are charged until the quorum is reached, and then refunded, along with any hold or offense that the charge caused. Only a key's latest fall and latest recovery can be refunded.
 - A recovery that has been published is never taken back, even if it turns out to be in the wave that takes the parent over the limit.
 - A wave stays open while each new key joins within `window` of the last. A key joins it only once, and its further changes are its own unless they make a new wave.

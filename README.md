@@ -5,7 +5,7 @@ A Stet package that stops flapping links, devices or servers from causing churn.
 - Each change adds a penalty that decays. A key that's over the limit has its recovery withheld until it cools. Going down is never withheld.
 - A key that's held again and again cools more slowly each time, until it has behaved for a while.
 - When siblings change together, their parent is charged once in their place. A parent that's over the limit withholds the recovery of any of its keys.
-- A key that stays quiet is released within `max_hold`, whatever its siblings do.
+- A key that stays quiet is released within `max_hold`, whatever its siblings do. That doesn't end its hold or its parent's, so until both have cooled, its next recovery is withheld too.
 
 ## Using it
 
@@ -49,7 +49,7 @@ Publish every change in every `Update`, since a report on one key may release ot
 |-|-|-|
 | `penalty` | 1000 | The points for each change, down or up. |
 | `limit` | 2500 | A hold begins above this. |
-| `release_level` | 750 | A hold ends at this. |
+| `release_level` | 750 | A hold ends when the points have decayed to this, however long that takes. |
 | `half_life` | 1m | How long the points take to halve. |
 | `max_hold` | 10m | The longest that a key is withheld after its own last change. |
 | `max_doublings` | 3 | Each hold after the first doubles the half-life, at most this many times. |

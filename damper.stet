@@ -27,6 +27,7 @@ pub data Update<K> {
 }
 
 // What a key or a parent is charged with. `offenses` counts its holds since it was last forgiven.
+// `is_holding` is true until its points have cooled, even if `max_hold` has released the key.
 pub data Penalty { points: F64, offenses: Size, is_holding: Bool }
 
 // `penalty` is the key's own. `release_at` is none unless the key is withheld.

@@ -47,11 +47,12 @@ pub fn Account.charge(edit self, now: MonotonicTime, policy: Policy) {
 
 fn Account.forgiven_at(self, policy: Policy) -> MonotonicTime { @held_until + policy.forgive_after }
 
-// How long the points take to decay to the release level, or `max_hold` if that's shorter.
+// How long the points take to decay to the release level. That may be too long for a Duration, and
+// the longest one reaches the end of time from any moment.
 fn Account.holding_time(self, policy: Policy) -> Duration {
   halvings = (@points / F64(policy.release_level)).log2()
   micros = (halvings * half_life_micros(@offenses, policy)).ceil()
-  micros.to_int_clamped(0, policy.max_hold.micros()) * 1us
+  micros.to_int_clamped(low: 0) * 1us
 }
 
 // The first offense has the policy's half-life, and each one after it doubles that.

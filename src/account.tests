@@ -37,16 +37,16 @@ test "a charge lengthens a hold even if it leaves the points under the limit" {
   expect account.held_until == start + 3m
 }
 
-test "a hold ends max_hold after the last charge, however extreme the policy" {
+test "a hold lasts until the points have cooled or time ends, however extreme the policy" {
   start = Clock.monotonic()
-  policy = Policy {
-    penalty: Int.max_value(),
-    half_life: each(1m, Duration.from_ms(Int.max_value())),
-  }
+  (half_life, end) =
+    each((1m, start + 60m), (Duration.from_ms(Int.max_value()), MonotonicTime.distant_future()))
 
+  // These are 100 * 2^63 points, which is 60 halvings above the release level.
+  policy = Policy { penalty: Int.max_value(), release_level: 800, half_life }
   var account = Account.new()
   account.charge_times(100, start, policy)
-  expect account.held_until == start + 10m
+  expect account.held_until == end
 }
 
 test "each new hold doubles the half-life, up to max_doublings times" {
@@ -83,13 +83,11 @@ test "points decay slowly after a repeat offense, until it's forgiven" {
   expect account.points_at(start + 5m, policy) == 200.0
 }
 
-test "a half-life that has doubled beyond any float still holds for just max_hold" {
+test "a half-life that has doubled beyond any float holds to the end of time" {
   policy = Policy { max_doublings: Int.max_value() }
-  var account = Account.new(), now = Clock.monotonic()
-  for _ in 0..2000 {
-    now += 20m
-    account.charge_times(3, now, policy)
-  }
-
-  expect account.held_until == now + 10m and account.points_at(now + 2h, policy).is_finite()
+  now = Clock.monotonic()
+  var account = Account { charged_at: now, held_until: now, offenses: 2000 }
+  account.charge_times(3, now, policy)
+  expect account.held_until == MonotonicTime.distant_future()
+  expect account.points_at(now + 2h, policy) == 3000.0
 }

@@ -13,7 +13,8 @@ pub data Policy {
   // How long the points take to halve.
   half_life: Duration = 1m,
 
-  // The longest that a key is withheld after its own last change.
+  // The longest that a key is withheld after its own last change. A hold may last longer, and then
+  // withholds the key's next recovery too.
   max_hold: Duration = 10m,
 
   // Each hold after the first doubles the half-life, at most this many times. 0 turns that off.
