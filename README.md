@@ -64,9 +64,11 @@ These are proved for Text keys and parents, for every call that returns.
 - After a key is reported down, it's published as down.
 - An `Update` lists exactly the keys whose published state changed, once each and in their latest state.
 - After `report` or `advance`, no key that has been quiet for `max_hold` is withheld. If a key is withheld, `next_release` is in the future, and no later than `max_hold` after that key's last change.
+- While a key or its parent is holding, the key's recovery is published only once it has been quiet for `max_hold`. When a hold begins and ends is only tested.
 - When a change begins or joins a parent's wave, no key that enters the wave is left paying for its change, and when the key pays, no parent does. Finding which changes make up a wave, and adding up the charges that remain, are only tested.
 
 ## What's only tested
 
-- Decay, longer half-lives and forgiveness, that a key over the limit is withheld, and that it's released just when `next_release` says. Generated histories are compared with a slow model that keeps one payer for each change.
+- Decay, longer half-lives and forgiveness, and that a key is released just when `next_release` says. Generated histories are compared with a slow model that keeps one payer for each change.
+- That a hold begins above the limit, lasts until the points have cooled, and is one offense. The same histories check that against the points that are shown, as well as against the model.
 - That calls return. Indexes, counts and the schedule's consistency are checked at run time. The tests include extreme policies and times, and a parent with 100,000 keys.

@@ -72,6 +72,11 @@ pub fn Damper.report(edit self, key: K, parent: P?, state: State, now: Monotonic
   claim if state == :down { @published(key) == :down }
   claim lists_the_news(result.changes, old self, self)
   claim if (old self).is_valid() { @keeps_max_hold(now, result.next_release) }
+  claim if (old self).is_valid() {
+    every other: K {
+      if (old self).published(other) == :down and @published(other) == :up { @may_recover(other) }
+    }
+  }
 
   // Only a key's own change restarts its quiet time.
   claim every other: K {
@@ -101,6 +106,9 @@ pub fn Damper.advance(edit self, now: MonotonicTime) -> Update<K> {
   claim every key: K { @quiet_since(key) == (old self).quiet_since(key) }
   claim lists_the_news(result.changes, old self, self)
   claim if (old self).is_valid() { @keeps_max_hold(now, result.next_release) }
+  claim if (old self).is_valid() {
+    every change in result.changes { @may_recover(change.key) }
+  }
 
   @now = max(@now, now)
   changes = @release_due()
@@ -154,6 +162,7 @@ fn Damper.penalty_of(self, account: Account) -> Penalty {
 fn Damper.record(edit self, key: K, parent: P?, state: State) {
   claim @reported(key) == state
   claim @published(key) == state or @published(key) == (old self).published(key)
+  claim if (old self).published(key) == :down { @published(key) == :down }
   claim @quiet_since(key)
     == if (old self).reported(key) == state { (old self).quiet_since(key) } else { @now }
   claim every other: K {
@@ -208,10 +217,15 @@ fn Damper.flip(edit self, key: K, state: State) {
   verdict = @judge(key, parent, state)
   @keys[key].flip(is_charged: verdict is :alone, now: @now, policy: @policy)
   @reschedule(key)
+  prove if (old self).is_valid() { @has_deadlines() }
+  prove if (old self).is_valid() { @awaits_keys() }
+  prove if (old self).is_valid() { @is_valid() }
   if verdict is :began(siblings) { @refund(siblings, state) }
 }
 
 fn Damper.judge(edit self, key: K, parent: P?, state: State) -> Verdict<K> {
+  claim if (old self).is_valid() { @is_valid() }
+
   name = parent else return :alone
   verdict = @parents[name].judge(key, state, @now, @policy)
   if verdict is :began(_) {
@@ -245,6 +259,8 @@ fn Damper.refund(edit self, siblings: [K], state: State) {
 // Brings the schedule up to date with a key. Every recovery goes through the schedule, and one that
 // nothing holds leaves it in the same call.
 fn Damper.reschedule(edit self, key: K) {
+  claim if (old self).awaits_parents() { @awaits_parents() }
+
   entry = @keys[key]
   if entry.phase == :withheld {
     @schedule.put(key, entry.parent, @wait_for(entry))
@@ -270,6 +286,10 @@ fn Damper.release_due(edit self) -> List<Change<K>> {
   claim lists_the_news(result, old self, self)
   claim every key: K { @quiet_since(key) == (old self).quiet_since(key) }
   claim if (old self).is_valid() { @is_valid() }
+  claim if (old self).is_valid() {
+    every change in result { @may_recover(change.key) }
+  }
+
   claim if @schedule.first() is some(first) { first.time > @now }
 
   var changes = List<Change<K>>()
@@ -279,6 +299,9 @@ fn Damper.release_due(edit self) -> List<Change<K>> {
     invariant lists_the_news(changes, old self, self)
     invariant every key: K { @quiet_since(key) == (old self).quiet_since(key) }
     invariant if (old self).is_valid() { @is_valid() }
+    invariant if (old self).is_valid() {
+      every change in changes { @may_recover(change.key) }
+    }
 
     edit entry = @keys[timer.key]
     entry.release()
@@ -300,11 +323,18 @@ fn Damper.move(edit self, key: K, parent: P?) {
 }
 
 fn Damper.join(edit self, parent: P?) {
+  claim if (old self).awaits_parents() { @awaits_parents() }
+
   if parent is some(name) { @parents.get_or_insert(name, Parent.new()).add_key() }
 }
 
 // Takes a key out of the schedule and away from its parent, which is forgotten with its last key.
 fn Damper.leave(edit self, key: K) {
+  claim if (old self).awaits_parents() { @awaits_parents() }
+  claim if (old self).awaits_keys() {
+    @awaits_keys() and every name: P? { @schedule.key_cools_at(key, name) is none }
+  }
+
   parent = @keys[key].parent
   @schedule.remove(key, parent)
   name = parent else return
@@ -328,13 +358,51 @@ spec fn Damper.standing(self, key: K) -> (Phase, MonotonicTime)? {
   (entry.phase, entry.changed_at)
 }
 
-// Each withheld key has a deadline, which is `max_hold` after its last change.
+// The schedule agrees with the keys and their parents.
 pub spec fn Damper.is_valid(self) -> Bool {
+  @schedule.is_valid() and @has_deadlines() and @awaits_keys() and @awaits_parents()
+}
+
+// Each withheld key has a deadline, which is `max_hold` after its last change.
+spec fn Damper.has_deadlines(self) -> Bool {
   every key: K {
     if @standing(key) is some((:withheld, since)) {
       @schedule.deadline(key) == since + @policy.max_hold
     }
   }
+}
+
+// A key waits only under its own parent, and for at least its own hold.
+spec fn Damper.awaits_keys(self) -> Bool {
+  every key: K {
+    every parent: P? {
+      if @schedule.key_cools_at(key, parent) is some(time) {
+        @keys.get(key) is some(entry)
+          and entry.parent == parent
+          and entry.account(@policy) returns _
+          and entry.account(@policy).held_until <= time
+      }
+    }
+  }
+}
+
+// A parent's keys wait for at least its hold.
+spec fn Damper.awaits_parents(self) -> Bool {
+  every name: P {
+    if @schedule.parent_cools_at(name) is some(time) and @parents.get(name) is some(parent) {
+      parent.account.held_until <= time
+    }
+  }
+}
+
+// The key has been quiet for `max_hold`, or neither it nor its parent is holding.
+pub spec fn Damper.may_recover(self, key: K) -> Bool {
+  entry = @keys.get(key) else return false
+  if entry.changed_at + @policy.max_hold <= @now { return true }
+  (if entry.account(@policy) returns account { not account.is_held(@now) })
+    and if entry.parent is some(name) and @parents.get(name) is some(parent) {
+      not parent.account.is_held(@now)
+    }
 }
 
 // A key that isn't published in its latest state has a release to come, which is no later than

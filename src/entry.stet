@@ -72,8 +72,11 @@ pub fn Entry.account(self, policy: Policy) -> Account {
     :up => [@fall_charge, @recovery_charge]
   }
 
-  var account = @settled
-  for charge in oldest_first {
+  with_charges(@settled, oldest_first, policy)
+}
+
+fn with_charges(take account: Account, charges: [MonotonicTime?; 2], policy: Policy) -> Account {
+  for charge in charges {
     if charge is some(time) { account.charge(time, policy) }
   }
 
