@@ -5,13 +5,14 @@
 
 pub module
 
-import ./src/account { Account }
+import ./src/account as accounts
 import ./src/entry as entries { Entry, Phase }
 import ./src/parent { Parent }
 import ./src/policy as policies
 import ./src/schedule { Schedule, Wait }
 import ./src/waves { Verdict }
 
+pub type Penalty = accounts.Penalty
 pub type Policy = policies.Policy
 pub type PolicyError = policies.PolicyError
 pub type State = entries.State
@@ -25,10 +26,6 @@ pub data Update<K> {
   // When to call `advance`, or none if no key is withheld. It replaces any earlier answer.
   next_release: MonotonicTime?,
 }
-
-// What a key or a parent is charged with. `offenses` counts its holds since it was last forgiven.
-// `is_holding` is true until its points have cooled, even if `max_hold` has released the key.
-pub data Penalty { points: F64, offenses: Size, is_holding: Bool }
 
 // `penalty` is the key's own. `release_at` is none unless the key is withheld.
 pub data Status { reported: State, published: State, penalty: Penalty, release_at: MonotonicTime? }
@@ -127,14 +124,14 @@ pub fn Damper.status(self, key: K) -> Status? {
   Status {
     reported: entry.phase.reported,
     published: entry.phase.published,
-    penalty: @penalty_of(entry.account(@policy)),
+    penalty: entry.account(@policy).penalty_at(@now, @policy),
     release_at: if entry.phase == :withheld { @wait_for(entry).ends_at() } else { none },
   }
 }
 
 // A parent's penalty as of the latest `report` or `advance`, or none if it has no keys.
 pub fn Damper.parent_penalty(self, parent: P) -> Penalty? {
-  @penalty_of((try @parents.get(parent)).account)
+  (try @parents.get(parent)).account.penalty_at(@now, @policy)
 }
 
 // Drops a key that no longer exists, along with any recovery that's withheld, and returns false if
@@ -149,14 +146,6 @@ pub fn Damper.forget(edit self, key: K) -> ignorable Bool {
   @leave(key)
   @keys.swap_remove(key)
   true
-}
-
-fn Damper.penalty_of(self, account: Account) -> Penalty {
-  Penalty {
-    points: account.points_at(@now, @policy),
-    offenses: account.offenses_at(@now, @policy),
-    is_holding: account.is_held(@now),
-  }
 }
 
 fn Damper.record(edit self, key: K, parent: P?, state: State) {

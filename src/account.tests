@@ -91,3 +91,33 @@ test "a half-life that has doubled beyond any float holds to the end of time" {
   expect account.held_until == MonotonicTime.distant_future()
   expect account.points_at(now + 2h, policy) == 3000.0
 }
+
+test "the count of offenses stops at its limit, and the hold still begins" {
+  now = Clock.monotonic()
+  var account = Account { charged_at: now, held_until: now, offenses: most_offenses }
+  account.charge_times(3, now)
+  expect account.penalty_at(now, Policy {})
+    == Penalty { points: 3000.0, offenses: most_offenses, is_holding: true }
+}
+
+type Amount = Int where 1 <= it <= 1_000_000_000
+
+// The prover can't follow exp2 and log2, so this checks that decay and the end of a hold agree.
+test "a hold ends in the microsecond when the points reach the release level" (
+  penalty: Amount,
+  release_level: Amount,
+  half_life: Amount,
+  gaps: List<u32>,
+) {
+  policy = Policy { penalty, release_level, limit: release_level + 1, half_life: half_life * 1us }
+  var account = Account.new(), now = Clock.monotonic()
+  for gap in gaps {
+    now += Int(gap) * 1us
+    account.charge_times(2, now, policy)
+    if not account.is_held(now) { continue }
+
+    // One microsecond takes off at least 8e-11 of the points, which is far more than this margin.
+    expect account.points_at(account.held_until, policy) / F64(release_level) <= 1.0 + 1e-13
+    expect account.points_at(account.held_until - 1us, policy) / F64(release_level) > 1.0 - 1e-13
+  }
+}
