@@ -7,7 +7,7 @@ pub module
 
 import ./src/account as accounts
 import ./src/entry as entries { Entry, Phase }
-import ./src/parent { Parent }
+import ./src/parents { Parents }
 import ./src/policy as policies
 import ./src/schedule { Schedule, Wait }
 import ./src/waves { Verdict }
@@ -37,9 +37,7 @@ pub type Damper<K: Key + Copy + Owned, P: Key + Copy + Owned> {
   // The latest time that `report` or `advance` has been given.
   now: MonotonicTime,
   keys: Map<K, Entry<P>>,
-
-  // The parents that have at least one key.
-  parents: Map<P, Parent<K>>,
+  parents: Parents<K, P>,
   schedule: Schedule<K, P>,
 }
   claim every pub method { @policy == old @policy }
@@ -52,7 +50,7 @@ pub fn Damper.new(policy: Policy = Policy {}) -> Damper<K, P> fails PolicyError 
 
   policies.check(policy)
   now = MonotonicTime.distant_past()
-  Damper { policy, now, keys: Map(), parents: Map(), schedule: Schedule.new() }
+  Damper { policy, now, keys: Map(), parents: Parents.new(), schedule: Schedule.new() }
 }
 
 // Records a key's state, and returns what to publish, including any releases that are due.
@@ -131,7 +129,7 @@ pub fn Damper.status(self, key: K) -> Status? {
 
 // A parent's penalty as of the latest `report` or `advance`, or none if it has no keys.
 pub fn Damper.parent_penalty(self, parent: P) -> Penalty? {
-  (try @parents.get(parent)).account.penalty_at(@now, @policy)
+  (try @parents.account(parent)).penalty_at(@now, @policy)
 }
 
 // Drops a key that no longer exists, along with any recovery that's withheld, and returns false if
@@ -185,11 +183,10 @@ fn Damper.flip(edit self, key: K, state: State) {
   // Either the key pays, or it's in its parent's wave. No key is left paying for a change that
   // enters a wave, even if it was charged before the wave was known.
   claim if (old @keys)[key].parent is some(name) {
-    spec before = (old @parents)[name]
-    spec after = @parents[name]
-    spec parent_paid = not identical(after.account, before.account)
-    (@keys[key].is_charged_for(state) or after.wave_has(key, state)) and every member: K {
-      if after.wave_has(member, state) and (parent_paid or not before.wave_has(member, state)) {
+    spec parent_paid = not identical(@parents.account(name), (old @parents).account(name))
+    (@keys[key].is_charged_for(state) or @parents.wave_has(name, key, state)) and every member: K {
+      if @parents.wave_has(name, member, state)
+          and (parent_paid or not (old @parents).wave_has(name, member, state)) {
         @is_spared(member, state)
       }
     }
@@ -199,7 +196,7 @@ fn Damper.flip(edit self, key: K, state: State) {
 
   // If the key pays, no parent does.
   claim @is_spared(key, state) or every name: P {
-    identical(@parents.get(name)?.account, (old @parents).get(name)?.account)
+    identical(@parents.account(name), (old @parents).account(name))
   }
 
   parent = @keys[key].parent
@@ -215,12 +212,8 @@ fn Damper.flip(edit self, key: K, state: State) {
 fn Damper.judge(edit self, key: K, parent: P?, state: State) -> Verdict<K> {
   claim if (old self).is_valid() { @is_valid() }
 
-  name = parent else return :alone
-  verdict = @parents[name].judge(key, state, @now, @policy)
-  if verdict is :began(_) {
-    @schedule.hold_parent(parent, @parents[name].account.held_until)
-  }
-
+  verdict = @parents.judge(key, parent, state, @now, @policy)
+  if verdict is :began(_) { @schedule.hold_parent(parent, @parents.cools_at(parent)) }
   verdict
 }
 
@@ -261,10 +254,7 @@ fn Damper.reschedule(edit self, key: K) {
 fn Damper.wait_for(self, entry: Entry<P>) -> Wait {
   Wait {
     key_cools_at: max(entry.account(@policy).held_until, entry.changed_at),
-    parent_cools_at: match entry.parent {
-      some(name) => @parents[name].account.held_until
-      none => MonotonicTime.distant_past()
-    },
+    parent_cools_at: @parents.cools_at(entry.parent),
     deadline: entry.changed_at + @policy.max_hold,
   }
 }
@@ -314,10 +304,10 @@ fn Damper.move(edit self, key: K, parent: P?) {
 fn Damper.join(edit self, parent: P?) {
   claim if (old self).awaits_parents() { @awaits_parents() }
 
-  if parent is some(name) { @parents.get_or_insert(name, Parent.new()).add_key() }
+  @parents.join(parent)
 }
 
-// Takes a key out of the schedule and away from its parent, which is forgotten with its last key.
+// Takes a key out of the schedule and away from its parent.
 fn Damper.leave(edit self, key: K) {
   claim if (old self).awaits_parents() { @awaits_parents() }
   claim if (old self).awaits_keys() {
@@ -326,9 +316,7 @@ fn Damper.leave(edit self, key: K) {
 
   parent = @keys[key].parent
   @schedule.remove(key, parent)
-  name = parent else return
-  @parents[name].remove_key(key)
-  if @parents[name].key_count == 0 { @parents.swap_remove(name) }
+  @parents.leave(key, parent)
 }
 
 // The claims above are written in terms of these definitions, which are never compiled.
@@ -378,8 +366,8 @@ spec fn Damper.awaits_keys(self) -> Bool {
 // A parent's keys wait for at least its hold.
 spec fn Damper.awaits_parents(self) -> Bool {
   every name: P {
-    if @schedule.parent_cools_at(name) is some(time) and @parents.get(name) is some(parent) {
-      parent.account.held_until <= time
+    if @schedule.parent_cools_at(name) is some(time) and @parents.account(name) is some(account) {
+      account.held_until <= time
     }
   }
 }
@@ -389,8 +377,8 @@ pub spec fn Damper.may_recover(self, key: K) -> Bool {
   entry = @keys.get(key) else return false
   if entry.changed_at + @policy.max_hold <= @now { return true }
   (if entry.account(@policy) returns account { not account.is_held(@now) })
-    and if entry.parent is some(name) and @parents.get(name) is some(parent) {
-      not parent.account.is_held(@now)
+    and if entry.parent is some(name) and @parents.account(name) is some(shared) {
+      not shared.is_held(@now)
     }
 }
 
