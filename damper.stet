@@ -40,6 +40,11 @@ pub type Damper<K: Key + Copy + Owned, P: Key + Copy + Owned> {
   parents: Parents<K, P>,
   schedule: Schedule<K, P>,
 }
+  // A parent has just the keys that were last reported under it.
+  claim every name: P {
+    every key: K { @parents.has(name, key) == (@keys.get(key)?.parent == name) }
+  }
+
   claim every pub method { @policy == old @policy }
   claim every pub method {
     if (old self).is_valid() { @is_valid() }
@@ -140,9 +145,9 @@ pub fn Damper.forget(edit self, key: K) -> ignorable Bool {
     other == key or identical(@keys.get(other), (old @keys).get(other))
   }
 
-  if not @keys.has(key) { return false }
-  @leave(key)
-  @keys.swap_remove(key)
+  entry = @keys.swap_remove(key) else return false
+  @schedule.remove(key, entry.parent)
+  @parents.leave(key, entry.parent)
   true
 }
 
@@ -160,7 +165,7 @@ fn Damper.record(edit self, key: K, parent: P?, state: State) {
 
   if not @keys.has(key) {
     @keys[key] = Entry.new(parent, state, @now)
-    @join(parent)
+    @parents.join(key, parent)
     return
   }
 
@@ -210,6 +215,8 @@ fn Damper.flip(edit self, key: K, state: State) {
 }
 
 fn Damper.judge(edit self, key: K, parent: P?, state: State) -> Verdict<K> {
+  proved require @keys.has(key) and @keys[key].parent == parent
+
   claim if (old self).is_valid() { @is_valid() }
 
   verdict = @parents.judge(key, parent, state, @now, @policy)
@@ -295,28 +302,12 @@ fn Damper.move(edit self, key: K, parent: P?) {
   claim every other: K { @standing(other) == (old self).standing(other) }
   claim if (old self).is_valid() { @is_valid() }
 
-  @leave(key)
-  @keys[key].parent = parent
-  @join(parent)
+  edit entry = @keys[key]
+  @schedule.remove(key, entry.parent)
+  @parents.leave(key, entry.parent)
+  entry.parent = parent
+  @parents.join(key, parent)
   @reschedule(key)
-}
-
-fn Damper.join(edit self, parent: P?) {
-  claim if (old self).awaits_parents() { @awaits_parents() }
-
-  @parents.join(parent)
-}
-
-// Takes a key out of the schedule and away from its parent.
-fn Damper.leave(edit self, key: K) {
-  claim if (old self).awaits_parents() { @awaits_parents() }
-  claim if (old self).awaits_keys() {
-    @awaits_keys() and every name: P? { @schedule.key_cools_at(key, name) is none }
-  }
-
-  parent = @keys[key].parent
-  @schedule.remove(key, parent)
-  @parents.leave(key, parent)
 }
 
 // The claims above are written in terms of these definitions, which are never compiled.

@@ -10,10 +10,23 @@ pub type Parent<K: Key + Copy + Owned> {
   pub readonly key_count: Size,
   falls: Waves<K>,
   recoveries: Waves<K>,
+  keys: ProofOnly<SpecSet<K>>,
 }
+  claim @key_count == @keys.size()
+  claim every key: K {
+    if @falls.is_suspect(key) or @recoveries.is_suspect(key) { @keys.has(key) }
+  }
+
+pub spec fn Parent.has(self, key: K) -> Bool { @keys.has(key) }
 
 pub fn Parent.new() -> Parent<K> {
-  Parent { account: Account.new(), key_count: 0, falls: Waves.new(), recoveries: Waves.new() }
+  Parent {
+    account: Account.new(),
+    key_count: 0,
+    falls: Waves.new(),
+    recoveries: Waves.new(),
+    keys: proof_only(SpecSet<K>()),
+  }
 }
 
 // Decides whether a key's change is the parent's fault. The parent pays one penalty for each wave.
@@ -24,18 +37,30 @@ pub fn Parent.judge(
   now: MonotonicTime,
   policy: Policy,
 ) -> Verdict<K> {
+  proved require @has(key)
+
+  claim if result is :began(siblings) {
+    every sibling in siblings { sibling != key and @has(sibling) }
+  }
+
   edit waves = if state == :down { @falls } else { @recoveries }
   verdict = waves.observe(key, now, policy)
   if verdict is :began(_) { @account.charge(now, policy) }
   verdict
 }
 
-pub fn Parent.add_key(edit self) { @key_count += 1 }
+pub fn Parent.add_key(edit self, key: K) {
+  proved require not @has(key)
+
+  @key_count += 1
+  @keys = proof_only(@keys.with_key(key))
+}
 
 pub fn Parent.remove_key(edit self, key: K) {
-  require @key_count > 0
+  proved require @has(key)
 
   @key_count -= 1
+  @keys = proof_only(@keys.without(key))
   @falls.remove(key)
   @recoveries.remove(key)
 }

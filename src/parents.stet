@@ -8,6 +8,7 @@ import ./policy { Policy }
 import ./waves { Verdict }
 
 pub type Parents<K: Key + Copy + Owned, P: Key + Copy + Owned> { by_name: Map<P, Parent<K>> }
+  claim every _, parent in @by_name { parent.key_count > 0 }
 
 pub fn Parents.new() -> Parents<K, P> { Parents { by_name: Map() } }
 
@@ -19,12 +20,44 @@ pub fn Parents.cools_at(self, parent: P?) -> MonotonicTime {
   @by_name[name].account.held_until
 }
 
-pub fn Parents.join(edit self, parent: P?) {
-  if parent is some(name) { @by_name.get_or_insert(name, Parent.new()).add_key() }
+pub fn Parents.join(edit self, key: K, parent: P?) {
+  proved require if parent is some(name) { not @has(name, key) }
+
+  claim every name: P {
+    every other: K {
+      @has(name, other) == ((old self).has(name, other) or (parent == name and other == key))
+    }
+  }
+
+  claim every name: P {
+    identical(
+      @account(name),
+      if parent == name {
+        (old self).account(name) else Account.new()
+      } else {
+        (old self).account(name)
+      },
+    )
+  }
+
+  if parent is some(name) { @by_name.get_or_insert(name, Parent.new()).add_key(key) }
 }
 
 // Takes a key away from its parent, which is forgotten with its last key.
 pub fn Parents.leave(edit self, key: K, parent: P?) {
+  proved require if parent is some(name) { @has(name, key) }
+
+  claim every name: P {
+    every other: K {
+      @has(name, other) == ((old self).has(name, other) and not (parent == name and other == key))
+    }
+  }
+
+  claim every name: P {
+    identical(@account(name), (old self).account(name))
+      or (parent == name and @account(name) is none)
+  }
+
   name = parent else return
   @by_name[name].remove_key(key)
   if @by_name[name].key_count == 0 { @by_name.swap_remove(name) }
@@ -39,8 +72,22 @@ pub fn Parents.judge(
   now: MonotonicTime,
   policy: Policy,
 ) -> Verdict<K> {
+  proved require if parent is some(name) { @has(name, key) }
+
+  claim every name: P {
+    every other: K { @has(name, other) == (old self).has(name, other) }
+  }
+
+  claim if result is :began(siblings) {
+    parent is some(name) and every sibling in siblings { sibling != key and @has(name, sibling) }
+  }
+
   name = parent else return :alone
   @by_name[name].judge(key, state, now, policy)
+}
+
+pub spec fn Parents.has(self, name: P, key: K) -> Bool {
+  @by_name.get(name) is some(parent) and parent.has(key)
 }
 
 // Whether a key is in a parent's latest wave to this state.

@@ -25,6 +25,10 @@ pub type Waves<K: Key + Copy + Owned> {
 
 pub fn Waves.new() -> Waves<K> { Waves { suspects: [], members: Set(), last_joined_at: none } }
 
+pub spec fn Waves.is_suspect(self, key: K) -> Bool {
+  any suspect in @suspects { suspect.key == key }
+}
+
 pub fn Waves.observe(edit self, key: K, now: MonotonicTime, policy: Policy) -> Verdict<K> {
   claim every member: K {
     @members.has(member) == match result {
@@ -32,6 +36,14 @@ pub fn Waves.observe(edit self, key: K, now: MonotonicTime, policy: Policy) -> V
       :joined => member == key or (old @members).has(member)
       :began(siblings) => member == key or siblings.has(member)
     }
+  }
+
+  claim every other: K {
+    if @is_suspect(other) { other == key or (old self).is_suspect(other) }
+  }
+
+  claim if result is :began(siblings) {
+    every sibling in siblings { sibling != key and (old self).is_suspect(sibling) }
   }
 
   @suspects.retain(suspect => suspect.key != key and now - suspect.changed_at <= policy.window)
@@ -56,6 +68,10 @@ pub fn Waves.observe(edit self, key: K, now: MonotonicTime, policy: Policy) -> V
 
 // Forgets a key that has left the parent.
 pub fn Waves.remove(edit self, key: K) {
+  claim every other: K {
+    if @is_suspect(other) { other != key and (old self).is_suspect(other) }
+  }
+
   @suspects.retain(suspect => suspect.key != key)
   _ = @members.swap_remove(key)
 }
