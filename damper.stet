@@ -9,7 +9,7 @@ import ./src/account as accounts
 import ./src/entry as entries { Entry, Phase }
 import ./src/parents { Parents }
 import ./src/policy as policies
-import ./src/schedule { Schedule, Wait }
+import ./src/schedule { Place, Schedule, Wait }
 import ./src/waves { Verdict }
 
 pub type Penalty = accounts.Penalty
@@ -45,13 +45,16 @@ pub type Damper<K: Key + Copy + Owned, P: Key + Copy + Owned> {
     every key: K { @parents.has(name, key) == (@keys.get(key)?.parent == name) }
   }
 
-  claim every pub method { @policy == old @policy }
-  claim every pub method {
-    if (old self).is_valid() { @is_valid() }
+  // The schedule has just the withheld keys, and each waits for just what it should.
+  claim every key: K {
+    @schedule.place(key)
+      == if @keys.get(key) is some(entry) { place_for(entry, @parents, @policy) } else { none }
   }
+  claim every _, entry in @keys { entry.changed_at <= @now }
+  claim every pub method { @policy == old @policy }
 
 pub fn Damper.new(policy: Policy = Policy {}) -> Damper<K, P> fails PolicyError {
-  claim if succeeds { result.is_valid() and result.policy == policy }
+  claim if succeeds { result.policy == policy }
 
   policies.check(policy)
   now = MonotonicTime.distant_past()
@@ -71,11 +74,9 @@ pub fn Damper.report(edit self, key: K, parent: P?, state: State, now: Monotonic
 
   claim if state == :down { @published(key) == :down }
   claim lists_the_news(result.changes, old self, self)
-  claim if (old self).is_valid() { @keeps_max_hold(now, result.next_release) }
-  claim if (old self).is_valid() {
-    every other: K {
-      if (old self).published(other) == :down and @published(other) == :up { @may_recover(other) }
-    }
+  claim @keeps_max_hold(now, result.next_release)
+  claim every other: K {
+    if (old self).published(other) == :down and @published(other) == :up { @may_recover(other) }
   }
 
   // Only a key's own change restarts its quiet time.
@@ -105,10 +106,8 @@ pub fn Damper.advance(edit self, now: MonotonicTime) -> Update<K> {
   claim every key: K { @reported(key) == (old self).reported(key) }
   claim every key: K { @quiet_since(key) == (old self).quiet_since(key) }
   claim lists_the_news(result.changes, old self, self)
-  claim if (old self).is_valid() { @keeps_max_hold(now, result.next_release) }
-  claim if (old self).is_valid() {
-    every change in result.changes { @may_recover(change.key) }
-  }
+  claim @keeps_max_hold(now, result.next_release)
+  claim every change in result.changes { @may_recover(change.key) }
 
   @now = max(@now, now)
   changes = @release_due()
@@ -128,7 +127,11 @@ pub fn Damper.status(self, key: K) -> Status? {
     reported: entry.phase.reported,
     published: entry.phase.published,
     penalty: entry.account(@policy).penalty_at(@now, @policy),
-    release_at: if entry.phase == :withheld { @wait_for(entry).ends_at() } else { none },
+    release_at: if entry.phase == :withheld {
+      wait_for(entry, @parents, @policy).ends_at()
+    } else {
+      none
+    },
   }
 }
 
@@ -161,8 +164,6 @@ fn Damper.record(edit self, key: K, parent: P?, state: State) {
     other == key or @standing(other) == (old self).standing(other)
   }
 
-  claim if (old self).is_valid() { @is_valid() }
-
   if not @keys.has(key) {
     @keys[key] = Entry.new(parent, state, @now)
     @parents.join(key, parent)
@@ -183,8 +184,6 @@ fn Damper.flip(edit self, key: K, state: State) {
     other == key or @standing(other) == (old self).standing(other)
   }
 
-  claim if (old self).is_valid() { @is_valid() }
-
   // Either the key pays, or it's in its parent's wave. No key is left paying for a change that
   // enters a wave, even if it was charged before the wave was known.
   claim if (old @keys)[key].parent is some(name) {
@@ -204,24 +203,27 @@ fn Damper.flip(edit self, key: K, state: State) {
     identical(@parents.account(name), (old @parents).account(name))
   }
 
-  parent = @keys[key].parent
-  verdict = @judge(key, parent, state)
-  @keys[key].flip(is_charged: verdict is :alone, now: @now, policy: @policy)
-  @reschedule(key)
-  prove if (old self).is_valid() { @has_deadlines() }
-  prove if (old self).is_valid() { @awaits_keys() }
-  prove if (old self).is_valid() { @is_valid() }
+  verdict = @judge(key, state)
+  @turn(key, is_charged: verdict is :alone)
   if verdict is :began(siblings) { @refund(siblings, state) }
 }
 
-fn Damper.judge(edit self, key: K, parent: P?, state: State) -> Verdict<K> {
-  proved require @keys.has(key) and @keys[key].parent == parent
+fn Damper.judge(edit self, key: K, state: State) -> Verdict<K> {
+  proved require @keys.has(key)
 
-  claim if (old self).is_valid() { @is_valid() }
-
+  parent = @keys[key].parent
   verdict = @parents.judge(key, parent, state, @now, @policy)
   if verdict is :began(_) { @schedule.hold_parent(parent, @parents.cools_at(parent)) }
   verdict
+}
+
+// Turns a key to its other state.
+fn Damper.turn(edit self, key: K, is_charged: Bool) {
+  proved require @keys.has(key)
+
+  edit entry = @keys[key]
+  entry.flip(is_charged, @now, @policy)
+  reschedule(edit @schedule, key, entry, @parents, @policy)
 }
 
 fn Damper.refund(edit self, siblings: [K], state: State) {
@@ -230,7 +232,6 @@ fn Damper.refund(edit self, siblings: [K], state: State) {
   }
 
   claim every key: K { @standing(key) == (old self).standing(key) }
-  claim if (old self).is_valid() { @is_valid() }
 
   for index, sibling in siblings {
     invariant every key: K {
@@ -238,31 +239,49 @@ fn Damper.refund(edit self, siblings: [K], state: State) {
     }
 
     invariant every key: K { @standing(key) == (old self).standing(key) }
-    invariant if (old self).is_valid() { @is_valid() }
 
     @keys[sibling].refund(state)
-    @reschedule(sibling)
+    reschedule(edit @schedule, sibling, @keys[sibling], @parents, @policy)
   }
 }
 
 // Brings the schedule up to date with a key. Every recovery goes through the schedule, and one that
 // nothing holds leaves it in the same call.
-fn Damper.reschedule(edit self, key: K) {
-  claim if (old self).awaits_parents() { @awaits_parents() }
+fn reschedule<K: Key + Copy + Owned, P: Key + Copy + Owned>(
+  edit schedule: Schedule<K, P>,
+  key: K,
+  entry: Entry<P>,
+  parents: Parents<K, P>,
+  policy: Policy,
+) {
+  proved require if schedule.place(key) is some(place) { place.parent == entry.parent }
+  proved require every other: K {
+    if schedule.place(other) is some(place) {
+      place.wait.parent_cools_at == parents.held_until(place.parent)
+    }
+  }
 
-  entry = @keys[key]
+  claim schedule.place(key) == place_for(entry, parents, policy)
+  claim every other: K {
+    other == key or schedule.place(other) == (old schedule).place(other)
+  }
+
   if entry.phase == :withheld {
-    @schedule.put(key, entry.parent, @wait_for(entry))
+    schedule.put(key, entry.parent, wait_for(entry, parents, policy))
   } else {
-    @schedule.remove(key, entry.parent)
+    schedule.remove(key, entry.parent)
   }
 }
 
-fn Damper.wait_for(self, entry: Entry<P>) -> Wait {
+fn wait_for<K: Key + Copy + Owned, P: Key + Copy + Owned>(
+  entry: Entry<P>,
+  parents: Parents<K, P>,
+  policy: Policy,
+) -> Wait {
   Wait {
-    key_cools_at: max(entry.account(@policy).held_until, entry.changed_at),
-    parent_cools_at: @parents.cools_at(entry.parent),
-    deadline: entry.changed_at + @policy.max_hold,
+    key_cools_at: max(entry.account(policy).held_until, entry.changed_at),
+    parent_cools_at: parents.cools_at(entry.parent),
+    deadline: entry.changed_at + policy.max_hold,
   }
 }
 
@@ -271,10 +290,7 @@ fn Damper.release_due(edit self) -> List<Change<K>> {
   claim every change in result { change.state == :up }
   claim lists_the_news(result, old self, self)
   claim every key: K { @quiet_since(key) == (old self).quiet_since(key) }
-  claim if (old self).is_valid() { @is_valid() }
-  claim if (old self).is_valid() {
-    every change in result { @may_recover(change.key) }
-  }
+  claim every change in result { @may_recover(change.key) }
 
   claim if @schedule.first() is some(first) { first.time > @now }
 
@@ -284,10 +300,7 @@ fn Damper.release_due(edit self) -> List<Change<K>> {
     invariant every change in changes { change.state == :up }
     invariant lists_the_news(changes, old self, self)
     invariant every key: K { @quiet_since(key) == (old self).quiet_since(key) }
-    invariant if (old self).is_valid() { @is_valid() }
-    invariant if (old self).is_valid() {
-      every change in changes { @may_recover(change.key) }
-    }
+    invariant every change in changes { @may_recover(change.key) }
 
     edit entry = @keys[timer.key]
     entry.release()
@@ -300,14 +313,19 @@ fn Damper.release_due(edit self) -> List<Change<K>> {
 
 fn Damper.move(edit self, key: K, parent: P?) {
   claim every other: K { @standing(other) == (old self).standing(other) }
-  claim if (old self).is_valid() { @is_valid() }
 
   edit entry = @keys[key]
   @schedule.remove(key, entry.parent)
   @parents.leave(key, entry.parent)
   entry.parent = parent
   @parents.join(key, parent)
-  @reschedule(key)
+  prove every other: K {
+    if @schedule.place(other) is some(place) {
+      @parents.held_until(place.parent) == (old @parents).held_until(place.parent)
+    }
+  }
+
+  reschedule(edit @schedule, key, entry, @parents, @policy)
 }
 
 // The claims above are written in terms of these definitions, which are never compiled.
@@ -326,48 +344,27 @@ spec fn Damper.standing(self, key: K) -> (Phase, MonotonicTime)? {
   (entry.phase, entry.changed_at)
 }
 
-// The schedule agrees with the keys and their parents.
-pub spec fn Damper.is_valid(self) -> Bool {
-  @schedule.is_valid() and @has_deadlines() and @awaits_keys() and @awaits_parents()
-}
-
-// Each withheld key has a deadline, which is `max_hold` after its last change.
-spec fn Damper.has_deadlines(self) -> Bool {
-  every key: K {
-    if @standing(key) is some((:withheld, since)) {
-      @schedule.deadline(key) == since + @policy.max_hold
-    }
+// Where the schedule should have a key, or none if it isn't withheld.
+spec fn place_for<K: Key + Copy + Owned, P: Key + Copy + Owned>(
+  entry: Entry<P>,
+  parents: Parents<K, P>,
+  policy: Policy,
+) -> Place<P>? {
+  if entry.phase != :withheld { return none }
+  wait = Wait {
+    key_cools_at: max(entry.account(policy).held_until, entry.changed_at),
+    parent_cools_at: parents.held_until(entry.parent),
+    deadline: entry.changed_at + policy.max_hold,
   }
-}
 
-// A key waits only under its own parent, and for at least its own hold.
-spec fn Damper.awaits_keys(self) -> Bool {
-  every key: K {
-    every parent: P? {
-      if @schedule.key_cools_at(key, parent) is some(time) {
-        @keys.get(key) is some(entry)
-          and entry.parent == parent
-          and entry.account(@policy) returns _
-          and entry.account(@policy).held_until <= time
-      }
-    }
-  }
-}
-
-// A parent's keys wait for at least its hold.
-spec fn Damper.awaits_parents(self) -> Bool {
-  every name: P {
-    if @schedule.parent_cools_at(name) is some(time) and @parents.account(name) is some(account) {
-      account.held_until <= time
-    }
-  }
+  Place { parent: entry.parent, wait }
 }
 
 // The key has been quiet for `max_hold`, or neither it nor its parent is holding.
 pub spec fn Damper.may_recover(self, key: K) -> Bool {
   entry = @keys.get(key) else return false
   if entry.changed_at + @policy.max_hold <= @now { return true }
-  (if entry.account(@policy) returns account { not account.is_held(@now) })
+  not entry.account(@policy).is_held(@now)
     and if entry.parent is some(name) and @parents.account(name) is some(shared) {
       not shared.is_held(@now)
     }

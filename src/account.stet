@@ -85,6 +85,14 @@ fn half_life_micros(offenses: Size, policy: Policy) -> F64 {
 
 // The claims above are written in terms of these definitions, which are never compiled.
 
+pub spec fn Account.charged(self, now: MonotonicTime, policy: Policy) -> Account {
+  opaque
+
+  var account = self
+  account.charge(now, policy)
+  account
+}
+
 // Whether this is what one charge at `now` makes of `before`. A hold begins just when the points
 // go over the limit, and is one more offense. At the end of time nothing is held.
 pub spec fn Penalty.follows_charge(

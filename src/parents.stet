@@ -16,6 +16,8 @@ pub fn Parents.account(self, name: P) -> Account? { @by_name.get(name)?.account 
 
 // When a parent's latest hold ends or ended.
 pub fn Parents.cools_at(self, parent: P?) -> MonotonicTime {
+  claim result == @held_until(parent)
+
   name = parent else return MonotonicTime.distant_past()
   @by_name[name].account.held_until
 }
@@ -82,8 +84,38 @@ pub fn Parents.judge(
     parent is some(name) and every sibling in siblings { sibling != key and @has(name, sibling) }
   }
 
+  // A parent is charged once if a wave begins, and otherwise no parent is.
+  claim every name: P {
+    if parent == name and result is :began(_) {
+      identical(
+        @account(name),
+        (old self).account(name).map(account => account.charged(now, policy)),
+      )
+    } else {
+      identical(@account(name), (old self).account(name))
+    }
+  }
+
+  claim if parent is some(name) {
+    every member: K {
+      @wave_has(name, member, state)
+        == result.includes(member, key, (old self).wave_has(name, member, state))
+    }
+  } else {
+    result is :alone
+  }
+
   name = parent else return :alone
   @by_name[name].judge(key, state, now, policy)
+}
+
+// What `cools_at` returns, with an answer for a parent that isn't here.
+pub spec fn Parents.held_until(self, parent: P?) -> MonotonicTime {
+  if parent is some(name) and @account(name) is some(account) {
+    account.held_until
+  } else {
+    MonotonicTime.distant_past()
+  }
 }
 
 pub spec fn Parents.has(self, name: P, key: K) -> Bool {

@@ -25,122 +25,135 @@ pub type Schedule<K: Key + Copy + Owned, P: Key + Copy + Owned> {
 
   // When the first key of each line and its parent will both have cooled.
   fronts: Timers<P?>,
+
+  // Which line each key is in.
+  parent_of: ProofOnly<SpecMap<K, P?>>,
 }
-
-pub fn Schedule.new() -> Schedule<K, P> {
-  Schedule { deadlines: Timers.new(), lines: Map(), fronts: Timers.new() }
-}
-
-pub spec fn Schedule.deadline(self, key: K) -> MonotonicTime? { @deadlines.get(key) }
-
-pub spec fn Schedule.key_cools_at(self, key: K, parent: P?) -> MonotonicTime? {
-  (try @lines.get(parent)).keys.get(key)
-}
-
-pub spec fn Schedule.parent_cools_at(self, parent: P?) -> MonotonicTime? {
-  @lines.get(parent)?.parent_cools_at
-}
-
-// These two say what a change to one key leaves alone.
-spec fn Schedule.keeps_other_keys(self, before: Schedule<K, P>, key: K, parent: P?) -> Bool {
-  every other: K {
-    every name: P? {
-      (other == key and name == parent)
-        or @key_cools_at(other, name) == before.key_cools_at(other, name)
+  claim every key: K { (@deadlines.get(key) is not none) == @parent_of.has(key) }
+  claim every key: K {
+    every parent: P? {
+      (@lines.get(parent)?.keys.get(key) is not none)
+        == (@parent_of.get(key) is some(own) and own == parent)
     }
   }
-}
 
-spec fn Schedule.keeps_other_parents(self, before: Schedule<K, P>, parent: P?) -> Bool {
-  every name: P? {
-    name == parent or @parent_cools_at(name) == before.parent_cools_at(name)
-  }
-}
+  claim every parent: P? { has_true_front(@lines, @fronts, parent) }
 
-// No front is earlier than its parent and the first key of its line.
-pub spec fn Schedule.is_valid(self) -> Bool {
-  every parent: P? { @has_sound_front(parent) }
-}
+pub fn Schedule.new() -> Schedule<K, P> {
+  claim every key: K { result.place(key) is none }
 
-spec fn Schedule.has_sound_front(self, parent: P?) -> Bool {
-  if @fronts.get(parent) is some(time) and @lines.get(parent) is some(line) {
-    line.parent_cools_at <= time and line.keys.first() is some(first) and first.time <= time
+  Schedule {
+    deadlines: Timers.new(),
+    lines: Map(),
+    fronts: Timers.new(),
+    parent_of: proof_only(SpecMap<K, P?>()),
   }
 }
 
 // Adds a key, or replaces its wait. To give it another parent, remove it first.
 pub fn Schedule.put(edit self, key: K, parent: P?, wait: Wait) {
-  claim if (old self).is_valid() { @is_valid() }
-  claim @deadline(key) == wait.deadline
-  claim every other: K {
-    other == key or @deadline(other) == (old self).deadline(other)
-  }
+  proved require if @place(key) is some(place) { place.parent == parent }
 
-  claim @key_cools_at(key, parent) == wait.key_cools_at and @keeps_other_keys(old self, key, parent)
-  claim @parent_cools_at(parent) == wait.parent_cools_at and @keeps_other_parents(old self, parent)
+  claim @place(key) == Place { parent, wait }
+  claim every other: K {
+    other == key or @place(other) == (old self).place_if_held(other, parent, wait.parent_cools_at)
+  }
 
   @deadlines.set(key, wait.deadline)
   new_line = Line<K> { parent_cools_at: wait.parent_cools_at, keys: Timers.new() }
-  @lines.get_or_insert(parent, new_line).keys.set(key, wait.key_cools_at)
-  @hold_parent(parent, wait.parent_cools_at)
+  edit line = @lines.get_or_insert(parent, new_line)
+  line.keys.set(key, wait.key_cools_at)
+  line.parent_cools_at = wait.parent_cools_at
+  @parent_of = proof_only(@parent_of.with_entry(key, parent))
+  update_front(edit @lines, edit @fronts, parent)
 }
 
 pub fn Schedule.remove(edit self, key: K, parent: P?) {
-  claim if (old self).is_valid() { @is_valid() }
-  claim every other: K {
-    other == key or @deadline(other) == (old self).deadline(other)
-  }
+  proved require if @place(key) is some(place) { place.parent == parent }
 
-  claim @key_cools_at(key, parent) is none and @keeps_other_keys(old self, key, parent)
-  claim @parent_cools_at(parent) is none
-    or @parent_cools_at(parent) == (old self).parent_cools_at(parent)
-  claim @keeps_other_parents(old self, parent)
+  claim @place(key) is none
+  claim every other: K { other == key or @place(other) == (old self).place(other) }
+  claim if (old self).place(key) is not none { @size() < (old self).size() }
 
   @deadlines.cancel(key)
+  @parent_of = proof_only(@parent_of.without(key))
   edit line = @lines.get(parent) else return
   line.keys.cancel(key)
-  @update_front(parent)
+  update_front(edit @lines, edit @fronts, parent)
 }
 
 // Sets `parent_cools_at` for all of a parent's keys.
 pub fn Schedule.hold_parent(edit self, parent: P?, until: MonotonicTime) {
-  claim if (old self).is_valid() { @is_valid() }
+  claim every key: K { @place(key) == (old self).place_if_held(key, parent, until) }
 
   edit line = @lines.get(parent) else return
   line.parent_cools_at = until
-  @update_front(parent)
+  update_front(edit @lines, edit @fronts, parent)
 }
 
 // Returns the key whose wait ends first.
 pub fn Schedule.first(self) -> Timer<K>? {
+  claim never panics
+  claim if result is some(first) { @place(first.key)?.wait.ends_at() == first.time }
   claim every key: K {
-    if @deadline(key) is some(deadline) { result is some(first) and first.time <= deadline }
-  }
-
-  // Unless it's at its deadline, both the key and its parent have cooled by then.
-  claim if @is_valid() and result is some(first) and @deadline(first.key) != first.time {
-    @fronts.first() is some(front)
-      and @key_cools_at(first.key, front.key) is some(own)
-      and own <= first.time
-      and @parent_cools_at(front.key) is some(shared)
-      and shared <= first.time
+    if @place(key) is some(place) { result is some(first) and first.time <= place.wait.ends_at() }
   }
 
   overdue = try @deadlines.first()
-  front = @fronts.first() else panic("a key that has a deadline is in a line")
+  front = @fronts.first() else never
   if overdue.time < front.time { return overdue }
-  cooled = @lines.get(front.key)?.keys.first() else panic("a line that has a front has a key")
+  cooled = @lines[front.key].keys.first() else never
   Timer { key: cooled.key, time: front.time }
 }
 
-fn Schedule.update_front(edit self, parent: P?) {
-  require @lines.has(parent)
+fn update_front<K: Key + Copy + Owned, P: Key + Copy + Owned>(
+  edit lines: Map<P?, Line<K>>,
+  edit fronts: Timers<P?>,
+  parent: P?,
+) {
+  proved require lines.has(parent)
 
-  line = @lines[parent]
+  line = lines[parent]
   if line.keys.first() is some(first) {
-    @fronts.set(parent, max(first.time, line.parent_cools_at))
+    fronts.set(parent, max(first.time, line.parent_cools_at))
   } else {
-    @fronts.cancel(parent)
-    @lines.swap_remove(parent)
+    fronts.cancel(parent)
+    lines.swap_remove(parent)
   }
+}
+
+// The claims above are written in terms of these definitions, which are never compiled.
+
+pub spec data Place<P> { parent: P?, wait: Wait }
+
+pub spec fn Schedule.size(self) -> Int { @deadlines.size() }
+
+// Where a key is waiting and what for, or none if it isn't in the schedule.
+pub spec fn Schedule.place(self, key: K) -> Place<P>? {
+  parent = try @parent_of.get(key)
+  line = try @lines.get(parent)
+  wait = Wait {
+    key_cools_at: try line.keys.get(key),
+    parent_cools_at: line.parent_cools_at,
+    deadline: try @deadlines.get(key),
+  }
+
+  Place { parent, wait }
+}
+
+// What a key's place would be if this parent's hold lasted until this time.
+pub spec fn Schedule.place_if_held(self, key: K, parent: P?, until: MonotonicTime) -> Place<P>? {
+  place = try @place(key)
+  if place.parent != parent { return place }
+  Place { parent, wait: Wait { ..place.wait, parent_cools_at: until } }
+}
+
+// A parent has a front just if it has a line, which isn't empty, and the front is on time.
+spec fn has_true_front<K: Key + Copy + Owned, P: Key + Copy + Owned>(
+  lines: Map<P?, Line<K>>,
+  fronts: Timers<P?>,
+  parent: P?,
+) -> Bool {
+  line = lines.get(parent) else return fronts.get(parent) is none
+  line.keys.first() is some(first) and fronts.get(parent) == max(first.time, line.parent_cools_at)
 }

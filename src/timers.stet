@@ -23,6 +23,8 @@ pub fn Timers.new() -> Timers<K> {
 
 pub fn Timers.get(self, key: K) -> MonotonicTime? { (try @slots.get(key)).0 }
 
+pub spec fn Timers.size(self) -> Int { @slots.size }
+
 // Sets a key's timer, in place of any that it had.
 pub fn Timers.set(edit self, key: K, time: MonotonicTime) {
   claim @get(key) == time
@@ -36,6 +38,7 @@ pub fn Timers.set(edit self, key: K, time: MonotonicTime) {
 
 pub fn Timers.cancel(edit self, key: K) {
   claim @get(key) is none
+  claim if (old self).get(key) is not none { @size() < (old self).size() }
   claim every other: K { other == key or @get(other) == (old self).get(other) }
 
   if @slots.swap_remove(key) is some(slot) { _ = @queue.remove(slot) }

@@ -11,6 +11,15 @@ pub type Verdict<K> =
   | joined          // The change is in a wave that had already begun.
   | began(List<K>)  // The change began a wave, along with the latest changes of these other keys.
 
+// Whether `member` is in the latest wave after this verdict on `key`.
+pub spec fn Verdict.includes<K: Key>(self, member: K, key: K, was_member: Bool) -> Bool {
+  match self {
+    :alone => was_member
+    :joined => member == key or was_member
+    :began(siblings) => member == key or siblings.has(member)
+  }
+}
+
 data Suspect<K> { key: K, changed_at: MonotonicTime }
 
 // Watches the changes to one state among the keys of one parent.
@@ -31,11 +40,7 @@ pub spec fn Waves.is_suspect(self, key: K) -> Bool {
 
 pub fn Waves.observe(edit self, key: K, now: MonotonicTime, policy: Policy) -> Verdict<K> {
   claim every member: K {
-    @members.has(member) == match result {
-      :alone => (old @members).has(member)
-      :joined => member == key or (old @members).has(member)
-      :began(siblings) => member == key or siblings.has(member)
-    }
+    @members.has(member) == result.includes(member, key, (old @members).has(member))
   }
 
   claim every other: K {
