@@ -5,7 +5,7 @@
 
 pub module
 
-import ./src/account as accounts
+import ./src/account as accounts { Account }
 import ./src/entry as entries { Entry, Phase }
 import ./src/parents { Parents }
 import ./src/policy as policies
@@ -79,6 +79,8 @@ pub fn Damper.report(edit self, key: K, parent: P?, state: State, now: Monotonic
     if (old self).published(other) == :down and @published(other) == :up { @may_recover(other) }
   }
 
+  claim @withholds_only_if_needed() and @is_first_release(result.next_release)
+
   // Only a key's own change restarts its quiet time.
   claim every other: K {
     if @reported(other) == (old self).reported(other) {
@@ -108,6 +110,10 @@ pub fn Damper.advance(edit self, now: MonotonicTime) -> Update<K> {
   claim lists_the_news(result.changes, old self, self)
   claim @keeps_max_hold(now, result.next_release)
   claim every change in result.changes { @may_recover(change.key) }
+  claim @withholds_only_if_needed() and @is_first_release(result.next_release)
+
+  // It releases just the keys that are due, and the others keep their times.
+  claim @released_on_time(old self)
 
   @now = max(@now, now)
   changes = @release_due()
@@ -115,13 +121,20 @@ pub fn Damper.advance(edit self, now: MonotonicTime) -> Update<K> {
 }
 
 // When the next key will be released if nothing more is reported, or none if no key is withheld.
-pub fn Damper.next_release(self) -> MonotonicTime? { @schedule.first()?.time }
+pub fn Damper.next_release(self) -> MonotonicTime? {
+  claim @is_first_release(result)
+
+  @schedule.first()?.time
+}
 
 // The state that was last returned for a key, or none if the key is unknown.
 pub fn Damper.published(self, key: K) -> State? { (try @keys.get(key)).phase.published }
 
 // Describes a key as of the latest `report` or `advance`, or returns none if it's unknown.
 pub fn Damper.status(self, key: K) -> Status? {
+  claim result?.reported == @reported(key) and result?.published == @published(key)
+  claim result?.release_at == @release_time(key)
+
   entry = try @keys.get(key)
   Status {
     reported: entry.phase.reported,
@@ -146,6 +159,10 @@ pub fn Damper.forget(edit self, key: K) -> ignorable Bool {
   claim result == ((old self).published(key) is not none) and @published(key) is none
   claim every other: K {
     other == key or identical(@keys.get(other), (old @keys).get(other))
+  }
+
+  claim every other: K {
+    other == key or @release_time(other) == (old self).release_time(other)
   }
 
   entry = @keys.swap_remove(key) else return false
@@ -290,9 +307,8 @@ fn Damper.release_due(edit self) -> List<Change<K>> {
   claim every change in result { change.state == :up }
   claim lists_the_news(result, old self, self)
   claim every key: K { @quiet_since(key) == (old self).quiet_since(key) }
+  claim @released_on_time(old self)
   claim every change in result { @may_recover(change.key) }
-
-  claim if @schedule.first() is some(first) { first.time > @now }
 
   var changes = List<Change<K>>()
   while @schedule.first() is some(timer) and timer.time <= @now {
@@ -300,7 +316,16 @@ fn Damper.release_due(edit self) -> List<Change<K>> {
     invariant every change in changes { change.state == :up }
     invariant lists_the_news(changes, old self, self)
     invariant every key: K { @quiet_since(key) == (old self).quiet_since(key) }
-    invariant every change in changes { @may_recover(change.key) }
+    invariant every key: K {
+      @release_time(key) == (old self).release_time(key)
+        or (@release_time(key) is none
+          and (old self).release_time(key) is some(time)
+          and time <= @now)
+    }
+
+    invariant every key: K {
+      identical(@account(key), (old self).account(key)) and @parent(key) == (old self).parent(key)
+    }
 
     edit entry = @keys[timer.key]
     entry.release()
@@ -332,6 +357,41 @@ fn Damper.move(edit self, key: K, parent: P?) {
 
 pub spec fn Damper.reported(self, key: K) -> State? { (try @keys.get(key)).phase.reported }
 pub spec fn Damper.quiet_since(self, key: K) -> MonotonicTime? { @keys.get(key)?.changed_at }
+
+spec fn Damper.parent(self, key: K) -> P? { (try @keys.get(key)).parent }
+spec fn Damper.account(self, key: K) -> Account? { @keys.get(key)?.account(@policy) }
+
+// A withheld key is due when it and its parent have both cooled, or `max_hold` after its last
+// change if that's sooner. This is worked out without the schedule.
+pub spec fn Damper.release_time(self, key: K) -> MonotonicTime? {
+  entry = try @keys.get(key)
+  if entry.phase.published == entry.phase.reported { return none }
+  cooled = max(entry.account(@policy).held_until, @parents.held_until(entry.parent))
+  min(max(cooled, entry.changed_at), entry.changed_at + @policy.max_hold)
+}
+
+// Some key is due at this time and none is due sooner, or it's none and no key is withheld.
+pub spec fn Damper.is_first_release(self, next: MonotonicTime?) -> Bool {
+  (next is none or any key: K { @release_time(key) == next }) and every key: K {
+    if @release_time(key) is some(time) { next is some(first) and first <= time }
+  }
+}
+
+// The keys that were due by now are no longer withheld, and nothing else has changed for the
+// others.
+pub spec fn Damper.released_on_time(self, before: Damper<K, P>) -> Bool {
+  every key: K {
+    @release_time(key)
+      == if before.release_time(key) is some(time) and time > @now { some(time) } else { none }
+  }
+}
+
+// Each key that may recover is published in its latest state.
+pub spec fn Damper.withholds_only_if_needed(self) -> Bool {
+  every key: K {
+    if @may_recover(key) { @published(key) == @reported(key) }
+  }
+}
 
 // Whether a known key pays nothing for its latest change to this state.
 spec fn Damper.is_spared(self, key: K, state: State) -> Bool {

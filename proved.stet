@@ -18,3 +18,28 @@ pub fn report(
 ) -> Update<Text> {
   named.report(key, parent, state, now)
 }
+
+// Rule 5: a caller that sleeps until `next_release` doesn't wake for nothing.
+pub fn waking_releases_a_key(edit named: Named, now: MonotonicTime) -> Bool {
+  claim result
+
+  time = named.next_release() else return true
+  now < time or not named.advance(now).changes.is_empty()
+}
+
+// Nor does it miss anything. After any report, there's nothing to publish until the time it names.
+pub fn sleeping_misses_nothing(
+  edit named: Named,
+  key: Text,
+  parent: Text?,
+  state: State,
+  now: MonotonicTime,
+  later: MonotonicTime,
+) -> Bool {
+  claim result
+
+  next = named.report(key, parent, state, now).next_release
+  if next is some(time) and time <= later { return true }
+  update = named.advance(later)
+  update.changes.is_empty() and update.next_release == next
+}
