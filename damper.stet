@@ -81,6 +81,10 @@ pub fn Damper.report(edit self, key: K, parent: P?, state: State, now: Monotonic
 
   claim @withholds_only_if_needed() and @is_first_release(result.next_release)
 
+  // A change is charged to its key or to a wave, and never to both. Any other report is free.
+  claim @charges_report(old self, key, parent, state)
+  claim @shows_one_payer(old self, key, parent)
+
   // Only a key's own change restarts its quiet time.
   claim every other: K {
     if @reported(other) == (old self).reported(other) {
@@ -114,6 +118,7 @@ pub fn Damper.advance(edit self, now: MonotonicTime) -> Update<K> {
 
   // It releases just the keys that are due, and the others keep their times.
   claim @released_on_time(old self)
+  claim @charges_nobody(old self)
 
   @now = max(@now, now)
   changes = @release_due()
@@ -132,8 +137,13 @@ pub fn Damper.published(self, key: K) -> State? { (try @keys.get(key)).phase.pub
 
 // Describes a key as of the latest `report` or `advance`, or returns none if it's unknown.
 pub fn Damper.status(self, key: K) -> Status? {
+  claim never panics
   claim result?.reported == @reported(key) and result?.published == @published(key)
   claim result?.release_at == @release_time(key)
+  claim if result is some(status) {
+    identical(status.penalty, @account(key).penalty_at(@now, @policy))
+      and status.penalty.is_holding == @account(key).is_held(@now)
+  }
 
   entry = try @keys.get(key)
   Status {
@@ -150,6 +160,15 @@ pub fn Damper.status(self, key: K) -> Status? {
 
 // A parent's penalty as of the latest `report` or `advance`, or none if it has no keys.
 pub fn Damper.parent_penalty(self, parent: P) -> Penalty? {
+  claim every key: K {
+    if @parent(key) == parent { result is not none }
+  }
+
+  claim if result is some(penalty) {
+    identical(penalty, @parent_account(parent).penalty_at(@now, @policy))
+      and penalty.is_holding == @parent_account(parent).is_held(@now)
+  }
+
   (try @parents.account(parent)).penalty_at(@now, @policy)
 }
 
@@ -157,13 +176,13 @@ pub fn Damper.parent_penalty(self, parent: P) -> Penalty? {
 // it was unknown. Other keys' release times stay as they were.
 pub fn Damper.forget(edit self, key: K) -> ignorable Bool {
   claim result == ((old self).published(key) is not none) and @published(key) is none
-  claim every other: K {
-    other == key or identical(@keys.get(other), (old @keys).get(other))
-  }
+  claim @keeps_other_keys(old self, key)
 
   claim every other: K {
     other == key or @release_time(other) == (old self).release_time(other)
   }
+
+  claim @keeps_parent_accounts(old self, but: none)
 
   entry = @keys.swap_remove(key) else return false
   @schedule.remove(key, entry.parent)
@@ -181,6 +200,8 @@ fn Damper.record(edit self, key: K, parent: P?, state: State) {
     other == key or @standing(other) == (old self).standing(other)
   }
 
+  claim @charges_report(old self, key, parent, state)
+
   if not @keys.has(key) {
     @keys[key] = Entry.new(parent, state, @now)
     @parents.join(key, parent)
@@ -188,7 +209,11 @@ fn Damper.record(edit self, key: K, parent: P?, state: State) {
   }
 
   if @keys[key].parent != parent { @move(key, parent) }
+  spec moved = self
   if @keys[key].phase.reported != state { @flip(key, state) }
+  proof if moved.reported(key) != state {
+    charges_after_move(old self, moved, self, key, parent, state)
+  }
 }
 
 // Records a change, and charges it to either the key or its parent.
@@ -201,28 +226,24 @@ fn Damper.flip(edit self, key: K, state: State) {
     other == key or @standing(other) == (old self).standing(other)
   }
 
-  // Either the key pays, or it's in its parent's wave. No key is left paying for a change that
-  // enters a wave, even if it was charged before the wave was known.
-  claim if (old @keys)[key].parent is some(name) {
-    spec parent_paid = not identical(@parents.account(name), (old @parents).account(name))
-    (@keys[key].is_charged_for(state) or @parents.wave_has(name, key, state)) and every member: K {
-      if @parents.wave_has(name, member, state)
-          and (parent_paid or not (old @parents).wave_has(name, member, state)) {
-        @is_spared(member, state)
-      }
-    }
-  } else {
-    @keys[key].is_charged_for(state)
+  claim every other: K { @parent(other) == (old self).parent(other) }
+  claim every name: P {
+    (@parents.account(name) is none) == ((old @parents).account(name) is none)
   }
 
-  // If the key pays, no parent does.
-  claim @is_spared(key, state) or every name: P {
-    identical(@parents.account(name), (old @parents).account(name))
-  }
+  claim @charges_change(old self, key, @parent(key), state)
 
   verdict = @judge(key, state)
   @turn(key, is_charged: verdict is :alone)
   if verdict is :began(siblings) { @refund(siblings, state) }
+  prove if verdict is :alone { @charges_key(old self, key) }
+  prove if verdict is :joined and @parent(key) is some(name) {
+    @joins_wave(old self, key, name, state)
+  }
+
+  prove if verdict is :began(_) and @parent(key) is some(name) {
+    @begins_wave(old self, key, name, state)
+  }
 }
 
 fn Damper.judge(edit self, key: K, state: State) -> Verdict<K> {
@@ -238,28 +259,35 @@ fn Damper.judge(edit self, key: K, state: State) -> Verdict<K> {
 fn Damper.turn(edit self, key: K, is_charged: Bool) {
   proved require @keys.has(key)
 
+  claim @keys.has(key) and @quiet_since(key) == @now and @parent(key) == (old self).parent(key)
+  claim @keys[key].phase == if (old self).reported(key) == :down { :withheld } else { :down }
+  claim identical(@account(key), (old self).account(key).charged_if(is_charged, @now, @policy))
+  claim @keeps_other_keys(old self, key)
+
   edit entry = @keys[key]
   entry.flip(is_charged, @now, @policy)
   reschedule(edit @schedule, key, entry, @parents, @policy)
 }
 
 fn Damper.refund(edit self, siblings: [K], state: State) {
-  claim every key: K {
-    @is_spared(key, state) == (siblings.has(key) or (old self).is_spared(key, state))
-  }
-
-  claim every key: K { @standing(key) == (old self).standing(key) }
+  claim @refunded(old self, siblings, state)
 
   for index, sibling in siblings {
-    invariant every key: K {
-      @is_spared(key, state) == (siblings[..index].has(key) or (old self).is_spared(key, state))
-    }
+    invariant @refunded(old self, siblings[..index], state)
 
-    invariant every key: K { @standing(key) == (old self).standing(key) }
-
-    @keys[sibling].refund(state)
-    reschedule(edit @schedule, sibling, @keys[sibling], @parents, @policy)
+    @refund_key(sibling, state)
   }
+}
+
+fn Damper.refund_key(edit self, key: K, state: State) {
+  claim @standing(key) == (old self).standing(key) and @parent(key) == (old self).parent(key)
+  claim identical(@account(key), (old self).account_without(key, state))
+  claim identical(@account_without(key, state), (old self).account_without(key, state))
+  claim @keeps_other_keys(old self, key)
+
+  edit entry = @keys[key]
+  entry.refund(state)
+  reschedule(edit @schedule, key, entry, @parents, @policy)
 }
 
 // Brings the schedule up to date with a key. Every recovery goes through the schedule, and one that
@@ -271,6 +299,7 @@ fn reschedule<K: Key + Copy + Owned, P: Key + Copy + Owned>(
   parents: Parents<K, P>,
   policy: Policy,
 ) {
+  proved require if entry.parent is some(name) { parents.account(name) is not none }
   proved require if schedule.place(key) is some(place) { place.parent == entry.parent }
   proved require every other: K {
     if schedule.place(other) is some(place) {
@@ -295,6 +324,8 @@ fn wait_for<K: Key + Copy + Owned, P: Key + Copy + Owned>(
   parents: Parents<K, P>,
   policy: Policy,
 ) -> Wait {
+  proved require if entry.parent is some(name) { parents.account(name) is not none }
+
   Wait {
     key_cools_at: max(entry.account(policy).held_until, entry.changed_at),
     parent_cools_at: parents.cools_at(entry.parent),
@@ -309,6 +340,9 @@ fn Damper.release_due(edit self) -> List<Change<K>> {
   claim every key: K { @quiet_since(key) == (old self).quiet_since(key) }
   claim @released_on_time(old self)
   claim every change in result { @may_recover(change.key) }
+  claim every key: K {
+    identical(@account(key), (old self).account(key)) and @parent(key) == (old self).parent(key)
+  }
 
   var changes = List<Change<K>>()
   while @schedule.first() is some(timer) and timer.time <= @now {
@@ -337,7 +371,15 @@ fn Damper.release_due(edit self) -> List<Change<K>> {
 }
 
 fn Damper.move(edit self, key: K, parent: P?) {
+  proved require @keys.has(key) and @keys[key].parent != parent
+
   claim every other: K { @standing(other) == (old self).standing(other) }
+  claim @parent(key) == parent and @charges_nobody(old self)
+  claim @keeps_other_keys(old self, key)
+
+  claim every name: P {
+    (old self).parent(key) == name or @parents.keeps_waves(old @parents, name)
+  }
 
   edit entry = @keys[key]
   @schedule.remove(key, entry.parent)
@@ -359,14 +401,122 @@ pub spec fn Damper.reported(self, key: K) -> State? { (try @keys.get(key)).phase
 pub spec fn Damper.quiet_since(self, key: K) -> MonotonicTime? { @keys.get(key)?.changed_at }
 
 spec fn Damper.parent(self, key: K) -> P? { (try @keys.get(key)).parent }
-spec fn Damper.account(self, key: K) -> Account? { @keys.get(key)?.account(@policy) }
+
+// What a key or a parent is charged with, which is nothing if it's unknown.
+spec fn Damper.account(self, key: K) -> Account { @keys.get(key)?.owed(@policy) else Account.new() }
+
+spec fn Damper.parent_account(self, name: P) -> Account {
+  @parents.account(name) else Account.new()
+}
+
+spec fn Damper.account_without(self, key: K, state: State) -> Account {
+  @keys.get(key)?.account_without(state, @policy) else Account.new()
+}
+
+spec fn Damper.keeps_other_keys(self, before: Damper<K, P>, key: K) -> Bool {
+  every other: K {
+    other == key or identical(@keys.get(other), before.keys.get(other))
+  }
+}
+
+spec fn Damper.keeps_other_accounts(self, before: Damper<K, P>, key: K) -> Bool {
+  every other: K {
+    other == key or identical(@account(other), before.account(other))
+  }
+}
+
+// A parent that has lost its last key is gone, along with its account.
+spec fn Damper.keeps_parent_accounts(self, before: Damper<K, P>, but: P?) -> Bool {
+  every name: P {
+    if but != name and @parents.account(name) is some(account) {
+      identical(account, before.parent_account(name))
+    }
+  }
+}
+
+spec fn Damper.charges_nobody(self, before: Damper<K, P>) -> Bool {
+  (every key: K { identical(@account(key), before.account(key)) })
+    and @keeps_parent_accounts(before, but: none)
+}
+
+spec fn Damper.charges_report(
+  self,
+  before: Damper<K, P>,
+  key: K,
+  parent: P?,
+  state: State,
+) -> Bool {
+  @parent(key) == parent
+    and if before.reported(key) is some(was) and was != state {
+      @charges_change(before, key, parent, state)
+    } else {
+      @charges_nobody(before)
+    }
+}
+
+spec fn Damper.charges_change(
+  self,
+  before: Damper<K, P>,
+  key: K,
+  parent: P?,
+  state: State,
+) -> Bool {
+  @charges_key(before, key)
+    or parent is some(name)
+      and (@joins_wave(before, key, name, state) or @begins_wave(before, key, name, state))
+}
+
+// The key pays once, and nobody else does.
+spec fn Damper.charges_key(self, before: Damper<K, P>, key: K) -> Bool {
+  identical(@account(key), before.account(key).charged(@now, @policy))
+    and @keeps_other_accounts(before, key)
+    and @keeps_parent_accounts(before, but: none)
+}
+
+// The key enters a wave that its parent has already paid for.
+spec fn Damper.joins_wave(self, before: Damper<K, P>, key: K, name: P, state: State) -> Bool {
+  @parents.wave_has(name, key, state)
+    and not before.parents.wave_has(name, key, state)
+    and @charges_nobody(before)
+}
+
+// The parent pays once, the key doesn't, and each sibling in the wave gets its charge back.
+spec fn Damper.begins_wave(self, before: Damper<K, P>, key: K, name: P, state: State) -> Bool {
+  identical(@parent_account(name), before.parent_account(name).charged(@now, @policy))
+    and @keeps_parent_accounts(before, but: name)
+    and @parents.wave_has(name, key, state)
+    and every other: K {
+      is_refunded = other != key and @parents.wave_has(name, other, state)
+      identical(
+        @account(other),
+        if is_refunded { before.account_without(other, state) } else { before.account(other) },
+      )
+    }
+}
+
+// Compares what `status` and `parent_penalty` show with what they would have shown by now without
+// the report. At most one of the two differs, and by one charge.
+pub spec fn Damper.shows_one_payer(self, before: Damper<K, P>, key: K, parent: P?) -> Bool {
+  own = @status(key)?.penalty else return false
+  own_before = before.account(key).penalty_at(@now, @policy)
+  key_is_spared = identical(own, own_before)
+  (key_is_spared or own.follows_charge(own_before, @now, @policy)) and every name: P {
+    if @parent_penalty(name) is some(shared) {
+      shared_before = before.parent_account(name).penalty_at(@now, @policy)
+      identical(shared, shared_before)
+        or (parent == name
+          and key_is_spared
+          and shared.follows_charge(shared_before, @now, @policy))
+    }
+  }
+}
 
 // A withheld key is due when it and its parent have both cooled, or `max_hold` after its last
 // change if that's sooner. This is worked out without the schedule.
 pub spec fn Damper.release_time(self, key: K) -> MonotonicTime? {
   entry = try @keys.get(key)
   if entry.phase.published == entry.phase.reported { return none }
-  cooled = max(entry.account(@policy).held_until, @parents.held_until(entry.parent))
+  cooled = max(entry.owed(@policy).held_until, @parents.held_until(entry.parent))
   min(max(cooled, entry.changed_at), entry.changed_at + @policy.max_hold)
 }
 
@@ -393,9 +543,17 @@ pub spec fn Damper.withholds_only_if_needed(self) -> Bool {
   }
 }
 
-// Whether a known key pays nothing for its latest change to this state.
-spec fn Damper.is_spared(self, key: K, state: State) -> Bool {
-  @keys.get(key) is some(entry) and not entry.is_charged_for(state)
+// These keys pay nothing for their latest change to this state, and nothing else has changed.
+spec fn Damper.refunded(self, before: Damper<K, P>, siblings: [K], state: State) -> Bool {
+  every key: K {
+    @standing(key) == before.standing(key)
+      and @parent(key) == before.parent(key)
+      and identical(@account_without(key, state), before.account_without(key, state))
+      and identical(
+        @account(key),
+        if siblings.has(key) { before.account_without(key, state) } else { before.account(key) },
+      )
+  }
 }
 
 // The parts of a key that refunds, moves and its siblings' changes leave alone.
@@ -412,7 +570,7 @@ spec fn place_for<K: Key + Copy + Owned, P: Key + Copy + Owned>(
 ) -> Place<P>? {
   if entry.phase != :withheld { return none }
   wait = Wait {
-    key_cools_at: max(entry.account(policy).held_until, entry.changed_at),
+    key_cools_at: max(entry.owed(policy).held_until, entry.changed_at),
     parent_cools_at: parents.held_until(entry.parent),
     deadline: entry.changed_at + policy.max_hold,
   }
@@ -424,7 +582,7 @@ spec fn place_for<K: Key + Copy + Owned, P: Key + Copy + Owned>(
 pub spec fn Damper.may_recover(self, key: K) -> Bool {
   entry = @keys.get(key) else return false
   if entry.changed_at + @policy.max_hold <= @now { return true }
-  not entry.account(@policy).is_held(@now)
+  not entry.owed(@policy).is_held(@now)
     and if entry.parent is some(name) and @parents.account(name) is some(shared) {
       not shared.is_held(@now)
     }
@@ -457,4 +615,41 @@ pub spec fn lists_the_news<K: Key + Copy + Owned, P: Key + Copy + Owned>(
     and every i in 0..changes.size {
       every j in 0..i { changes[i].key != changes[j].key }
     }
+}
+
+// A move costs nothing, so a change that follows one is charged as if there had been none.
+proof fn charges_after_move<K: Key + Copy + Owned, P: Key + Copy + Owned>(
+  before: Damper<K, P>,
+  moved: Damper<K, P>,
+  after: Damper<K, P>,
+  key: K,
+  parent: P?,
+  state: State,
+) {
+  require moved.policy == before.policy,
+    moved.charges_nobody(before),
+    moved.keeps_other_keys(before, key)
+  require if parent is some(name) {
+    moved.parents.account(name) is not none and moved.parents.keeps_waves(before.parents, name)
+  }
+
+  require every name: P {
+    (after.parents.account(name) is none) == (moved.parents.account(name) is none)
+  }
+
+  require after.charges_change(moved, key, parent, state)
+
+  claim after.charges_change(before, key, parent, state)
+
+  prove if after.charges_key(moved, key) { after.charges_key(before, key) }
+
+  if parent is some(name) {
+    prove if after.joins_wave(moved, key, name, state) {
+      after.joins_wave(before, key, name, state)
+    }
+
+    prove if after.begins_wave(moved, key, name, state) {
+      after.begins_wave(before, key, name, state)
+    }
+  }
 }

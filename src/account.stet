@@ -88,9 +88,20 @@ fn half_life_micros(offenses: Size, policy: Policy) -> F64 {
 pub spec fn Account.charged(self, now: MonotonicTime, policy: Policy) -> Account {
   opaque
 
+  claim result.penalty_at(now, policy).follows_charge(@penalty_at(now, policy), now, policy)
+
   var account = self
   account.charge(now, policy)
   account
+}
+
+pub spec fn Account.charged_if(
+  self,
+  is_charged: Bool,
+  now: MonotonicTime,
+  policy: Policy,
+) -> Account {
+  if is_charged { @charged(now, policy) } else { self }
 }
 
 // Whether this is what one charge at `now` makes of `before`. A hold begins just when the points

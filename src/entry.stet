@@ -35,12 +35,38 @@ pub spec fn Entry.is_charged_for(self, state: State) -> Bool {
   (if state == :down { @fall_charge } else { @recovery_charge }) is not none
 }
 
+// The same as `account`, for proofs that have no need to look into the arithmetic.
+pub spec fn Entry.owed(self, policy: Policy) -> Account {
+  opaque
+
+  @account(policy)
+}
+
+// What the key would be charged with if its latest change to this state had cost it nothing.
+pub spec fn Entry.account_without(self, state: State, policy: Policy) -> Account {
+  opaque
+
+  other = if state == :down { @recovery_charge } else { @fall_charge }
+  if other is some(time) { @settled.charged(time, policy) } else { @settled }
+}
+
 // Records a change to the other state. A recovery is withheld until `release` is called.
 pub fn Entry.flip(edit self, is_charged: Bool, now: MonotonicTime, policy: Policy) {
   // A charge that was waived or refunded doesn't come back when its turn comes to be settled.
   claim (old self).is_charged_for(@phase.reported) or identical(@settled, old @settled)
   claim @is_charged_for(@phase.reported) == is_charged
   claim @is_charged_for((old @phase).reported) == (old self).is_charged_for((old @phase).reported)
+
+  // The change adds one charge or none, and a refund would take back just that.
+  claim identical(@owed(policy), (old self).owed(policy).charged_if(is_charged, now, policy))
+  claim identical(@account_without(@phase.reported, policy), (old self).owed(policy))
+
+  // A refund of the change before it would leave this one's charge in place.
+  spec earlier = (old @phase).reported
+  claim identical(
+    @account_without(earlier, policy),
+    (old self).account_without(earlier, policy).charged_if(is_charged, now, policy),
+  )
 
   edit charge = if @phase == :down { @recovery_charge } else { @fall_charge }
   if charge is some(time) { @settled.charge(time, policy) }
@@ -52,11 +78,18 @@ pub fn Entry.flip(edit self, is_charged: Bool, now: MonotonicTime, policy: Polic
 pub fn Entry.release(edit self) {
   require @phase == :withheld
 
+  claim every policy: Policy { identical(@owed(policy), (old self).owed(policy)) }
+
   @phase = :up
 }
 
 // Takes back the charge for the key's latest change to this state.
 pub fn Entry.refund(edit self, state: State) {
+  claim every policy: Policy {
+    identical(@owed(policy), (old self).account_without(state, policy))
+      and identical(@account_without(state, policy), (old self).account_without(state, policy))
+  }
+
   match state {
     :down => @fall_charge = none
     :up => @recovery_charge = none
@@ -65,6 +98,7 @@ pub fn Entry.refund(edit self, state: State) {
 
 // Everything that the key is charged with, settled or not.
 pub fn Entry.account(self, policy: Policy) -> Account {
+  claim never panics
   claim @is_charged_for(:down) or @is_charged_for(:up) or identical(result, @settled)
 
   oldest_first = match @phase.reported {

@@ -16,6 +16,9 @@ pub fn Parents.account(self, name: P) -> Account? { @by_name.get(name)?.account 
 
 // When a parent's latest hold ends or ended.
 pub fn Parents.cools_at(self, parent: P?) -> MonotonicTime {
+  proved require if parent is some(name) { @account(name) is not none }
+
+  claim never panics
   claim result == @held_until(parent)
 
   name = parent else return MonotonicTime.distant_past()
@@ -42,6 +45,8 @@ pub fn Parents.join(edit self, key: K, parent: P?) {
     )
   }
 
+  claim every name: P { @keeps_waves(old self, name) }
+
   if parent is some(name) { @by_name.get_or_insert(name, Parent.new()).add_key(key) }
 }
 
@@ -59,6 +64,8 @@ pub fn Parents.leave(edit self, key: K, parent: P?) {
     identical(@account(name), (old self).account(name))
       or (parent == name and @account(name) is none)
   }
+
+  claim every name: P { parent == name or @keeps_waves(old self, name) }
 
   name = parent else return
   @by_name[name].remove_key(key)
@@ -105,6 +112,8 @@ pub fn Parents.judge(
     result is :alone
   }
 
+  claim if result is :joined and parent is some(name) { not (old self).wave_has(name, key, state) }
+
   name = parent else return :alone
   @by_name[name].judge(key, state, now, policy)
 }
@@ -125,4 +134,12 @@ pub spec fn Parents.has(self, name: P, key: K) -> Bool {
 // Whether a key is in a parent's latest wave to this state.
 pub spec fn Parents.wave_has(self, name: P, key: K, state: State) -> Bool {
   @by_name.get(name) is some(parent) and parent.wave_has(key, state)
+}
+
+pub spec fn Parents.keeps_waves(self, before: Parents<K, P>, name: P) -> Bool {
+  every key: K {
+    every state: State {
+      @wave_has(name, key, state) == before.wave_has(name, key, state)
+    }
+  }
 }

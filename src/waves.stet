@@ -43,6 +43,7 @@ pub fn Waves.observe(edit self, key: K, now: MonotonicTime, policy: Policy) -> V
     @members.has(member) == result.includes(member, key, (old @members).has(member))
   }
 
+  claim if result is :joined { not (old @members).has(key) }
   claim every other: K {
     if @is_suspect(other) { other == key or (old self).is_suspect(other) }
   }
