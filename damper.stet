@@ -5,6 +5,8 @@
 
 pub module
 
+part src/terms
+
 import ./src/account as accounts { Account }
 import ./src/entry as entries { Entry, Phase }
 import ./src/parents { Parents }
@@ -393,263 +395,4 @@ fn Damper.move(edit self, key: K, parent: P?) {
   }
 
   reschedule(edit @schedule, key, entry, @parents, @policy)
-}
-
-// The claims above are written in terms of these definitions, which are never compiled.
-
-pub spec fn Damper.reported(self, key: K) -> State? { (try @keys.get(key)).phase.reported }
-pub spec fn Damper.quiet_since(self, key: K) -> MonotonicTime? { @keys.get(key)?.changed_at }
-
-spec fn Damper.parent(self, key: K) -> P? { (try @keys.get(key)).parent }
-
-// What a key or a parent is charged with, which is nothing if it's unknown.
-spec fn Damper.account(self, key: K) -> Account { @keys.get(key)?.owed(@policy) else Account.new() }
-
-spec fn Damper.parent_account(self, name: P) -> Account {
-  @parents.account(name) else Account.new()
-}
-
-spec fn Damper.account_without(self, key: K, state: State) -> Account {
-  @keys.get(key)?.account_without(state, @policy) else Account.new()
-}
-
-spec fn Damper.keeps_other_keys(self, before: Damper<K, P>, key: K) -> Bool {
-  every other: K {
-    other == key or identical(@keys.get(other), before.keys.get(other))
-  }
-}
-
-spec fn Damper.keeps_other_accounts(self, before: Damper<K, P>, key: K) -> Bool {
-  every other: K {
-    other == key or identical(@account(other), before.account(other))
-  }
-}
-
-// A parent that has lost its last key is gone, along with its account.
-spec fn Damper.keeps_parent_accounts(self, before: Damper<K, P>, but: P?) -> Bool {
-  every name: P {
-    if but != name and @parents.account(name) is some(account) {
-      identical(account, before.parent_account(name))
-    }
-  }
-}
-
-spec fn Damper.charges_nobody(self, before: Damper<K, P>) -> Bool {
-  (every key: K { identical(@account(key), before.account(key)) })
-    and @keeps_parent_accounts(before, but: none)
-}
-
-spec fn Damper.charges_report(
-  self,
-  before: Damper<K, P>,
-  key: K,
-  parent: P?,
-  state: State,
-) -> Bool {
-  @parent(key) == parent
-    and if before.reported(key) is some(was) and was != state {
-      @charges_change(before, key, parent, state)
-    } else {
-      @charges_nobody(before)
-    }
-}
-
-spec fn Damper.charges_change(
-  self,
-  before: Damper<K, P>,
-  key: K,
-  parent: P?,
-  state: State,
-) -> Bool {
-  @charges_key(before, key)
-    or parent is some(name)
-      and (@joins_wave(before, key, name, state) or @begins_wave(before, key, name, state))
-}
-
-// The key pays once, and nobody else does.
-spec fn Damper.charges_key(self, before: Damper<K, P>, key: K) -> Bool {
-  identical(@account(key), before.account(key).charged(@now, @policy))
-    and @keeps_other_accounts(before, key)
-    and @keeps_parent_accounts(before, but: none)
-}
-
-// The key enters a wave that its parent has already paid for.
-spec fn Damper.joins_wave(self, before: Damper<K, P>, key: K, name: P, state: State) -> Bool {
-  @parents.wave_has(name, key, state)
-    and not before.parents.wave_has(name, key, state)
-    and @charges_nobody(before)
-}
-
-// The parent pays once, the key doesn't, and each sibling in the wave gets its charge back.
-spec fn Damper.begins_wave(self, before: Damper<K, P>, key: K, name: P, state: State) -> Bool {
-  identical(@parent_account(name), before.parent_account(name).charged(@now, @policy))
-    and @keeps_parent_accounts(before, but: name)
-    and @parents.wave_has(name, key, state)
-    and every other: K {
-      is_refunded = other != key and @parents.wave_has(name, other, state)
-      identical(
-        @account(other),
-        if is_refunded { before.account_without(other, state) } else { before.account(other) },
-      )
-    }
-}
-
-// Compares what `status` and `parent_penalty` show with what they would have shown by now without
-// the report. At most one of the two differs, and by one charge.
-pub spec fn Damper.shows_one_payer(self, before: Damper<K, P>, key: K, parent: P?) -> Bool {
-  own = @status(key)?.penalty else return false
-  own_before = before.account(key).penalty_at(@now, @policy)
-  key_is_spared = identical(own, own_before)
-  (key_is_spared or own.follows_charge(own_before, @now, @policy)) and every name: P {
-    if @parent_penalty(name) is some(shared) {
-      shared_before = before.parent_account(name).penalty_at(@now, @policy)
-      identical(shared, shared_before)
-        or (parent == name
-          and key_is_spared
-          and shared.follows_charge(shared_before, @now, @policy))
-    }
-  }
-}
-
-// A withheld key is due when it and its parent have both cooled, or `max_hold` after its last
-// change if that's sooner. This is worked out without the schedule.
-pub spec fn Damper.release_time(self, key: K) -> MonotonicTime? {
-  entry = try @keys.get(key)
-  if entry.phase.published == entry.phase.reported { return none }
-  cooled = max(entry.owed(@policy).held_until, @parents.held_until(entry.parent))
-  min(max(cooled, entry.changed_at), entry.changed_at + @policy.max_hold)
-}
-
-// Some key is due at this time and none is due sooner, or it's none and no key is withheld.
-pub spec fn Damper.is_first_release(self, next: MonotonicTime?) -> Bool {
-  (next is none or any key: K { @release_time(key) == next }) and every key: K {
-    if @release_time(key) is some(time) { next is some(first) and first <= time }
-  }
-}
-
-// The keys that were due by now are no longer withheld, and nothing else has changed for the
-// others.
-pub spec fn Damper.released_on_time(self, before: Damper<K, P>) -> Bool {
-  every key: K {
-    @release_time(key)
-      == if before.release_time(key) is some(time) and time > @now { some(time) } else { none }
-  }
-}
-
-// Each key that may recover is published in its latest state.
-pub spec fn Damper.withholds_only_if_needed(self) -> Bool {
-  every key: K {
-    if @may_recover(key) { @published(key) == @reported(key) }
-  }
-}
-
-// These keys pay nothing for their latest change to this state, and nothing else has changed.
-spec fn Damper.refunded(self, before: Damper<K, P>, siblings: [K], state: State) -> Bool {
-  every key: K {
-    @standing(key) == before.standing(key)
-      and @parent(key) == before.parent(key)
-      and identical(@account_without(key, state), before.account_without(key, state))
-      and identical(
-        @account(key),
-        if siblings.has(key) { before.account_without(key, state) } else { before.account(key) },
-      )
-  }
-}
-
-// The parts of a key that refunds, moves and its siblings' changes leave alone.
-spec fn Damper.standing(self, key: K) -> (Phase, MonotonicTime)? {
-  entry = try @keys.get(key)
-  (entry.phase, entry.changed_at)
-}
-
-// Where the schedule should have a key, or none if it isn't withheld.
-spec fn place_for<K: Key + Copy + Owned, P: Key + Copy + Owned>(
-  entry: Entry<P>,
-  parents: Parents<K, P>,
-  policy: Policy,
-) -> Place<P>? {
-  if entry.phase != :withheld { return none }
-  wait = Wait {
-    key_cools_at: max(entry.owed(policy).held_until, entry.changed_at),
-    parent_cools_at: parents.held_until(entry.parent),
-    deadline: entry.changed_at + policy.max_hold,
-  }
-
-  Place { parent: entry.parent, wait }
-}
-
-// The key has been quiet for `max_hold`, or neither it nor its parent is holding.
-pub spec fn Damper.may_recover(self, key: K) -> Bool {
-  entry = @keys.get(key) else return false
-  if entry.changed_at + @policy.max_hold <= @now { return true }
-  not entry.owed(@policy).is_held(@now)
-    and if entry.parent is some(name) and @parents.account(name) is some(shared) {
-      not shared.is_held(@now)
-    }
-}
-
-// A key that isn't published in its latest state has a release to come, which is no later than
-// `max_hold` after its last change. So no key that has been quiet for that long is withheld.
-pub spec fn Damper.keeps_max_hold(self, now: MonotonicTime, next_release: MonotonicTime?) -> Bool {
-  every key: K {
-    if @quiet_since(key) is some(since) and @published(key) != @reported(key) {
-      next_release is some(time) and now < time <= since + @policy.max_hold
-    }
-  }
-}
-
-// The changes name each key whose published state differs, once and in its latest state.
-pub spec fn lists_the_news<K: Key + Copy + Owned, P: Key + Copy + Owned>(
-  changes: [Change<K>],
-  before: Damper<K, P>,
-  after: Damper<K, P>,
-) -> Bool {
-  (every change in changes {
-    after.reported(change.key) == change.state
-      and after.published(change.key) == change.state
-      and before.published(change.key) != change.state
-  })
-    and (every key: K {
-      after.published(key) == before.published(key) or any change in changes { change.key == key }
-    })
-    and every i in 0..changes.size {
-      every j in 0..i { changes[i].key != changes[j].key }
-    }
-}
-
-// A move costs nothing, so a change that follows one is charged as if there had been none.
-proof fn charges_after_move<K: Key + Copy + Owned, P: Key + Copy + Owned>(
-  before: Damper<K, P>,
-  moved: Damper<K, P>,
-  after: Damper<K, P>,
-  key: K,
-  parent: P?,
-  state: State,
-) {
-  require moved.policy == before.policy,
-    moved.charges_nobody(before),
-    moved.keeps_other_keys(before, key)
-  require if parent is some(name) {
-    moved.parents.account(name) is not none and moved.parents.keeps_waves(before.parents, name)
-  }
-
-  require every name: P {
-    (after.parents.account(name) is none) == (moved.parents.account(name) is none)
-  }
-
-  require after.charges_change(moved, key, parent, state)
-
-  claim after.charges_change(before, key, parent, state)
-
-  prove if after.charges_key(moved, key) { after.charges_key(before, key) }
-
-  if parent is some(name) {
-    prove if after.joins_wave(moved, key, name, state) {
-      after.joins_wave(before, key, name, state)
-    }
-
-    prove if after.begins_wave(moved, key, name, state) {
-      after.begins_wave(before, key, name, state)
-    }
-  }
 }
