@@ -42,6 +42,8 @@ pub type Damper<K: Key + Copy + Owned, P: Key + Copy + Owned> {
   parents: Parents<K, P>,
   schedule: Schedule<K, P>,
 }
+  claim @parents.is_valid() and @schedule.is_valid()
+
   // A parent has just the keys that were last reported under it.
   claim every name: P {
     every key: K { @parents.has(name, key) == (@keys.get(key)?.parent == name) }
@@ -302,14 +304,14 @@ fn reschedule<K: Key + Copy + Owned, P: Key + Copy + Owned>(
   policy: Policy,
 ) {
   proved require if entry.parent is some(name) { parents.account(name) is not none }
-  proved require if schedule.place(key) is some(place) { place.parent == entry.parent }
+  proved require schedule.fits(key, entry.parent)
   proved require every other: K {
     if schedule.place(other) is some(place) {
       place.wait.parent_cools_at == parents.held_until(place.parent)
     }
   }
 
-  claim schedule.place(key) == place_for(entry, parents, policy)
+  claim schedule.is_valid() and schedule.place(key) == place_for(entry, parents, policy)
   claim every other: K {
     other == key or schedule.place(other) == (old schedule).place(other)
   }

@@ -12,10 +12,13 @@ pub type Parent<K: Key + Copy + Owned> {
   recoveries: Waves<K>,
   keys: ProofOnly<SpecSet<K>>,
 }
-  claim @key_count == @keys.size()
-  claim every key: K {
+
+// The count is right, and no key that has left is still suspected.
+pub spec fn Parent.is_valid(self) -> Bool {
+  @key_count == @keys.size() and every key: K {
     if @falls.is_suspect(key) or @recoveries.is_suspect(key) { @keys.has(key) }
   }
+}
 
 pub spec fn Parent.has(self, key: K) -> Bool { @keys.has(key) }
 
@@ -37,9 +40,8 @@ pub fn Parent.judge(
   now: MonotonicTime,
   policy: Policy,
 ) -> Verdict<K> {
-  proved require @has(key)
-
-  claim if result is :began(siblings) {
+  claim if (old self).is_valid() and @has(key) { @is_valid() }
+  claim if (old self).is_valid() and result is :began(siblings) {
     every sibling in siblings { sibling != key and @has(sibling) }
   }
 
@@ -50,14 +52,16 @@ pub fn Parent.judge(
 }
 
 pub fn Parent.add_key(edit self, key: K) {
-  proved require not @has(key)
+  claim if (old self).is_valid() and not (old self).has(key) { @is_valid() }
 
   @key_count += 1
   @keys = proof_only(@keys.with_key(key))
 }
 
 pub fn Parent.remove_key(edit self, key: K) {
-  proved require @has(key)
+  require @key_count > 0
+
+  claim if (old self).is_valid() and (old self).has(key) { @is_valid() }
 
   @key_count -= 1
   @keys = proof_only(@keys.without(key))

@@ -8,17 +8,17 @@ import ./policy { Policy }
 import ./waves { Verdict }
 
 pub type Parents<K: Key + Copy + Owned, P: Key + Copy + Owned> { by_name: Map<P, Parent<K>> }
-  claim every _, parent in @by_name { parent.key_count > 0 }
 
-pub fn Parents.new() -> Parents<K, P> { Parents { by_name: Map() } }
+pub fn Parents.new() -> Parents<K, P> {
+  claim result.is_valid()
+
+  Parents { by_name: Map() }
+}
 
 pub fn Parents.account(self, name: P) -> Account? { @by_name.get(name)?.account }
 
 // When a parent's latest hold ends or ended.
 pub fn Parents.cools_at(self, parent: P?) -> MonotonicTime {
-  proved require if parent is some(name) { @account(name) is not none }
-
-  claim never panics
   claim result == @held_until(parent)
 
   name = parent else return MonotonicTime.distant_past()
@@ -26,7 +26,9 @@ pub fn Parents.cools_at(self, parent: P?) -> MonotonicTime {
 }
 
 pub fn Parents.join(edit self, key: K, parent: P?) {
-  proved require if parent is some(name) { not @has(name, key) }
+  claim if (old self).is_valid() and (if parent is some(name) { not (old self).has(name, key) }) {
+    @is_valid()
+  }
 
   claim every name: P {
     every other: K {
@@ -52,11 +54,11 @@ pub fn Parents.join(edit self, key: K, parent: P?) {
 
 // Takes a key away from its parent, which is forgotten with its last key.
 pub fn Parents.leave(edit self, key: K, parent: P?) {
-  proved require if parent is some(name) { @has(name, key) }
-
-  claim every name: P {
-    every other: K {
-      @has(name, other) == ((old self).has(name, other) and not (parent == name and other == key))
+  claim if (old self).fits(key, parent) {
+    @is_valid() and every name: P {
+      every other: K {
+        @has(name, other) == ((old self).has(name, other) and not (parent == name and other == key))
+      }
     }
   }
 
@@ -81,13 +83,12 @@ pub fn Parents.judge(
   now: MonotonicTime,
   policy: Policy,
 ) -> Verdict<K> {
-  proved require if parent is some(name) { @has(name, key) }
-
+  claim if (old self).fits(key, parent) { @is_valid() }
   claim every name: P {
     every other: K { @has(name, other) == (old self).has(name, other) }
   }
 
-  claim if result is :began(siblings) {
+  claim if (old self).is_valid() and result is :began(siblings) {
     parent is some(name) and every sibling in siblings { sibling != key and @has(name, sibling) }
   }
 
@@ -116,6 +117,21 @@ pub fn Parents.judge(
 
   name = parent else return :alone
   @by_name[name].judge(key, state, now, policy)
+}
+
+// The claims above are written in terms of these definitions, which are never compiled.
+
+pub spec fn Parents.is_valid(self) -> Bool {
+  opaque
+
+  every name: P {
+    if @by_name.get(name) is some(parent) { parent.is_valid() and parent.key_count > 0 }
+  }
+}
+
+// The parents are valid, and this one has the key.
+pub spec fn Parents.fits(self, key: K, parent: P?) -> Bool {
+  @is_valid() and if parent is some(name) { @has(name, key) }
 }
 
 // What `cools_at` returns, with an answer for a parent that isn't here.

@@ -29,18 +29,9 @@ pub type Schedule<K: Key + Copy + Owned, P: Key + Copy + Owned> {
   // Which line each key is in.
   parent_of: ProofOnly<SpecMap<K, P?>>,
 }
-  claim every key: K { (@deadlines.get(key) is not none) == @parent_of.has(key) }
-  claim every key: K {
-    every parent: P? {
-      (@lines.get(parent)?.keys.get(key) is not none)
-        == (@parent_of.get(key) is some(own) and own == parent)
-    }
-  }
-
-  claim every parent: P? { has_true_front(@lines, @fronts, parent) }
 
 pub fn Schedule.new() -> Schedule<K, P> {
-  claim every key: K { result.place(key) is none }
+  claim result.is_valid() and every key: K { result.place(key) is none }
 
   Schedule {
     deadlines: Timers.new(),
@@ -52,11 +43,10 @@ pub fn Schedule.new() -> Schedule<K, P> {
 
 // Adds a key, or replaces its wait. To give it another parent, remove it first.
 pub fn Schedule.put(edit self, key: K, parent: P?, wait: Wait) {
-  proved require if @place(key) is some(place) { place.parent == parent }
-
-  claim @place(key) == Place { parent, wait }
-  claim every other: K {
-    other == key or @place(other) == (old self).place_if_held(other, parent, wait.parent_cools_at)
+  claim if (old self).fits(key, parent) {
+    @is_valid() and @place(key) == Place { parent, wait } and every other: K {
+      other == key or @place(other) == (old self).place_if_held(other, parent, wait.parent_cools_at)
+    }
   }
 
   @deadlines.set(key, wait.deadline)
@@ -65,60 +55,58 @@ pub fn Schedule.put(edit self, key: K, parent: P?, wait: Wait) {
   line.keys.set(key, wait.key_cools_at)
   line.parent_cools_at = wait.parent_cools_at
   @parent_of = proof_only(@parent_of.with_entry(key, parent))
-  update_front(edit @lines, edit @fronts, parent)
+  @update_front(parent)
 }
 
 pub fn Schedule.remove(edit self, key: K, parent: P?) {
-  proved require if @place(key) is some(place) { place.parent == parent }
+  claim if (old self).fits(key, parent) {
+    @is_valid()
+      and @place(key) is none
+      and every other: K { other == key or @place(other) == (old self).place(other) }
+  }
 
-  claim @place(key) is none
-  claim every other: K { other == key or @place(other) == (old self).place(other) }
   claim if (old self).place(key) is not none { @size() < (old self).size() }
 
   @deadlines.cancel(key)
   @parent_of = proof_only(@parent_of.without(key))
   edit line = @lines.get(parent) else return
   line.keys.cancel(key)
-  update_front(edit @lines, edit @fronts, parent)
+  @update_front(parent)
 }
 
 // Sets `parent_cools_at` for all of a parent's keys.
 pub fn Schedule.hold_parent(edit self, parent: P?, until: MonotonicTime) {
-  claim every key: K { @place(key) == (old self).place_if_held(key, parent, until) }
+  claim if (old self).is_valid() {
+    @is_valid() and every key: K { @place(key) == (old self).place_if_held(key, parent, until) }
+  }
 
   edit line = @lines.get(parent) else return
   line.parent_cools_at = until
-  update_front(edit @lines, edit @fronts, parent)
+  @update_front(parent)
 }
 
 // Returns the key whose wait ends first.
 pub fn Schedule.first(self) -> Timer<K>? {
-  claim never panics
-  claim if result is some(first) { @place(first.key)?.wait.ends_at() == first.time }
+  claim if @is_valid() and result is some(first) { @place(first.key)?.wait.ends_at() == first.time }
   claim every key: K {
-    if @place(key) is some(place) { result is some(first) and first.time <= place.wait.ends_at() }
+    if @is_valid() and @place(key) is some(place) {
+      result is some(first) and first.time <= place.wait.ends_at()
+    }
   }
 
   overdue = try @deadlines.first()
-  front = @fronts.first() else never
+  front = @fronts.first() else panic("a key that has a deadline is in a line")
   if overdue.time < front.time { return overdue }
-  cooled = @lines[front.key].keys.first() else never
+  cooled = @lines.get(front.key)?.keys.first() else panic("a line that has a front has a key")
   Timer { key: cooled.key, time: front.time }
 }
 
-fn update_front<K: Key + Copy + Owned, P: Key + Copy + Owned>(
-  edit lines: Map<P?, Line<K>>,
-  edit fronts: Timers<P?>,
-  parent: P?,
-) {
-  proved require lines.has(parent)
-
-  line = lines[parent]
-  if line.keys.first() is some(first) {
-    fronts.set(parent, max(first.time, line.parent_cools_at))
+fn Schedule.update_front(edit self, parent: P?) {
+  if @lines.get(parent) is some(line) and line.keys.first() is some(first) {
+    @fronts.set(parent, max(first.time, line.parent_cools_at))
   } else {
-    fronts.cancel(parent)
-    lines.swap_remove(parent)
+    @fronts.cancel(parent)
+    @lines.swap_remove(parent)
   }
 }
 
@@ -148,12 +136,27 @@ pub spec fn Schedule.place_if_held(self, key: K, parent: P?, until: MonotonicTim
   Place { parent, wait: Wait { ..place.wait, parent_cools_at: until } }
 }
 
-// A parent has a front just if it has a line, which isn't empty, and the front is on time.
-spec fn has_true_front<K: Key + Copy + Owned, P: Key + Copy + Owned>(
-  lines: Map<P?, Line<K>>,
-  fronts: Timers<P?>,
-  parent: P?,
-) -> Bool {
-  line = lines.get(parent) else return fronts.get(parent) is none
-  line.keys.first() is some(first) and fronts.get(parent) == max(first.time, line.parent_cools_at)
+// Each key has a deadline and is in one line, and each line's front is on time.
+pub spec fn Schedule.is_valid(self) -> Bool {
+  opaque
+
+  (every key: K { (@deadlines.get(key) is not none) == @parent_of.has(key) })
+    and every parent: P? { @has_true_line(parent) and @has_true_front(parent) }
+}
+
+// The schedule is valid, and the key isn't waiting under some other parent.
+pub spec fn Schedule.fits(self, key: K, parent: P?) -> Bool {
+  @is_valid() and if @place(key) is some(place) { place.parent == parent }
+}
+
+spec fn Schedule.has_true_line(self, parent: P?) -> Bool {
+  every key: K {
+    (@lines.get(parent)?.keys.get(key) is not none)
+      == (@parent_of.get(key) is some(own) and own == parent)
+  }
+}
+
+spec fn Schedule.has_true_front(self, parent: P?) -> Bool {
+  line = @lines.get(parent) else return @fronts.get(parent) is none
+  line.keys.first() is some(first) and @fronts.get(parent) == max(first.time, line.parent_cools_at)
 }
