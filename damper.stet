@@ -7,10 +7,17 @@ pub module
 
 part src/terms
 
+// A panic, or a call that never ends, would lose a fall, so each call below claims that it doesn't
+// panic. Write a check that rests on a claim as a `panic` and not as an index or a `require`, or a
+// program that imports this package will have to prove that claim too.
+must only panic explicitly
+must terminate
+
 import ./src/account as accounts { Account }
 import ./src/entry as entries { Entry, Phase }
 import ./src/parents { Parents }
 import ./src/policy as policies
+import ./src/room { out_of_room }
 import ./src/schedule { Place, Schedule, Wait }
 import ./src/waves { Verdict }
 
@@ -58,6 +65,7 @@ pub type Damper<K: Key + Copy + Owned, P: Key + Copy + Owned> {
   claim every pub method { @policy == old @policy }
 
 pub fn Damper.new(policy: Policy = Policy {}) -> Damper<K, P> fails PolicyError {
+  claim never panics
   claim if succeeds { result.policy == policy }
 
   policies.check(policy)
@@ -71,6 +79,8 @@ pub fn Damper.new(policy: Policy = Policy {}) -> Damper<K, P> fails PolicyError 
 // it's safe to report every poll. Naming another parent, or none, moves the key with its own
 // penalty. A time that's earlier than one already given counts as that one.
 pub fn Damper.report(edit self, key: K, parent: P?, state: State, now: MonotonicTime) -> Update<K> {
+  claim never panics except [out_of_room]
+  claim terminates
   claim @now == max(old @now, now) and @reported(key) == state
   claim every other: K {
     other == key or @reported(other) == (old self).reported(other)
@@ -112,6 +122,8 @@ pub fn Damper.report(edit self, key: K, parent: P?, state: State, now: Monotonic
 
 // Releases the keys that are due by `now`, earliest first.
 pub fn Damper.advance(edit self, now: MonotonicTime) -> Update<K> {
+  claim never panics except [out_of_room]
+  claim terminates
   claim @now == max(old @now, now)
   claim every key: K { @reported(key) == (old self).reported(key) }
   claim every key: K { @quiet_since(key) == (old self).quiet_since(key) }
@@ -131,13 +143,18 @@ pub fn Damper.advance(edit self, now: MonotonicTime) -> Update<K> {
 
 // When the next key will be released if nothing more is reported, or none if no key is withheld.
 pub fn Damper.next_release(self) -> MonotonicTime? {
+  claim never panics
   claim @is_first_release(result)
 
   @schedule.first()?.time
 }
 
 // The state that was last returned for a key, or none if the key is unknown.
-pub fn Damper.published(self, key: K) -> State? { (try @keys.get(key)).phase.published }
+pub fn Damper.published(self, key: K) -> State? {
+  claim never panics
+
+  (try @keys.get(key)).phase.published
+}
 
 // Describes a key as of the latest `report` or `advance`, or returns none if it's unknown.
 pub fn Damper.status(self, key: K) -> Status? {
@@ -164,6 +181,7 @@ pub fn Damper.status(self, key: K) -> Status? {
 
 // A parent's penalty as of the latest `report` or `advance`, or none if it has no keys.
 pub fn Damper.parent_penalty(self, parent: P) -> Penalty? {
+  claim never panics
   claim every key: K {
     if @parent(key) == parent { result is not none }
   }
@@ -179,6 +197,8 @@ pub fn Damper.parent_penalty(self, parent: P) -> Penalty? {
 // Drops a key that no longer exists, along with any recovery that's withheld, and returns false if
 // it was unknown. Other keys' release times stay as they were.
 pub fn Damper.forget(edit self, key: K) -> ignorable Bool {
+  claim never panics except [out_of_room]
+  claim terminates
   claim result == ((old self).published(key) is not none) and @published(key) is none
   claim @keeps_other_keys(old self, key)
 
@@ -195,6 +215,7 @@ pub fn Damper.forget(edit self, key: K) -> ignorable Bool {
 }
 
 fn Damper.record(edit self, key: K, parent: P?, state: State) {
+  claim never panics except [out_of_room]
   claim @reported(key) == state
   claim @published(key) == state or @published(key) == (old self).published(key)
   claim if (old self).published(key) == :down { @published(key) == :down }
@@ -212,9 +233,9 @@ fn Damper.record(edit self, key: K, parent: P?, state: State) {
     return
   }
 
-  if @keys[key].parent != parent { @move(key, parent) }
+  if known(@keys, key).parent != parent { @move(key, parent) }
   spec moved = self
-  if @keys[key].phase.reported != state { @flip(key, state) }
+  if known(@keys, key).phase.reported != state { @flip(key, state) }
   proof if moved.reported(key) != state {
     charges_after_move(old self, moved, self, key, parent, state)
   }
@@ -222,8 +243,9 @@ fn Damper.record(edit self, key: K, parent: P?, state: State) {
 
 // Records a change, and charges it to either the key or its parent.
 fn Damper.flip(edit self, key: K, state: State) {
-  require @keys.has(key) and @keys[key].phase.reported != state
+  proved require @keys.has(key) and @keys[key].phase.reported != state
 
+  claim never panics except [out_of_room]
   claim @keys.has(key) and @quiet_since(key) == @now
   claim @keys[key].phase == if state == :up { :withheld } else { :down }
   claim every other: K {
@@ -253,7 +275,9 @@ fn Damper.flip(edit self, key: K, state: State) {
 fn Damper.judge(edit self, key: K, state: State) -> Verdict<K> {
   proved require @keys.has(key)
 
-  parent = @keys[key].parent
+  claim never panics except [out_of_room]
+
+  parent = known(@keys, key).parent
   verdict = @parents.judge(key, parent, state, @now, @policy)
   if verdict is :began(_) { @schedule.hold_parent(parent, @parents.cools_at(parent)) }
   verdict
@@ -263,17 +287,21 @@ fn Damper.judge(edit self, key: K, state: State) -> Verdict<K> {
 fn Damper.turn(edit self, key: K, is_charged: Bool) {
   proved require @keys.has(key)
 
+  claim never panics except [out_of_room]
   claim @keys.has(key) and @quiet_since(key) == @now and @parent(key) == (old self).parent(key)
   claim @keys[key].phase == if (old self).reported(key) == :down { :withheld } else { :down }
   claim identical(@account(key), (old self).account(key).charged_if(is_charged, @now, @policy))
   claim @keeps_other_keys(old self, key)
 
-  edit entry = @keys[key]
+  edit entry = known(edit @keys, key)
   entry.flip(is_charged, @now, @policy)
   reschedule(edit @schedule, key, entry, @parents, @policy)
 }
 
 fn Damper.refund(edit self, siblings: [K], state: State) {
+  proved require every sibling in siblings { @keys.has(sibling) }
+
+  claim never panics except [out_of_room]
   claim @refunded(old self, siblings, state)
 
   for index, sibling in siblings {
@@ -284,12 +312,15 @@ fn Damper.refund(edit self, siblings: [K], state: State) {
 }
 
 fn Damper.refund_key(edit self, key: K, state: State) {
+  proved require @keys.has(key)
+
+  claim never panics except [out_of_room]
   claim @standing(key) == (old self).standing(key) and @parent(key) == (old self).parent(key)
   claim identical(@account(key), (old self).account_without(key, state))
   claim identical(@account_without(key, state), (old self).account_without(key, state))
   claim @keeps_other_keys(old self, key)
 
-  edit entry = @keys[key]
+  edit entry = known(edit @keys, key)
   entry.refund(state)
   reschedule(edit @schedule, key, entry, @parents, @policy)
 }
@@ -311,6 +342,7 @@ fn reschedule<K: Key + Copy + Owned, P: Key + Copy + Owned>(
     }
   }
 
+  claim never panics except [out_of_room]
   claim schedule.is_valid() and schedule.place(key) == place_for(entry, parents, policy)
   claim every other: K {
     other == key or schedule.place(other) == (old schedule).place(other)
@@ -338,6 +370,8 @@ fn wait_for<K: Key + Copy + Owned, P: Key + Copy + Owned>(
 }
 
 fn Damper.release_due(edit self) -> List<Change<K>> {
+  claim never panics except [out_of_room]
+  claim terminates
   claim every key: K { @reported(key) == (old self).reported(key) }
   claim every change in result { change.state == :up }
   claim lists_the_news(result, old self, self)
@@ -350,6 +384,7 @@ fn Damper.release_due(edit self) -> List<Change<K>> {
 
   var changes = List<Change<K>>()
   while @schedule.first() is some(timer) and timer.time <= @now {
+    decreases @schedule.size()
     invariant every key: K { @reported(key) == (old self).reported(key) }
     invariant every change in changes { change.state == :up }
     invariant lists_the_news(changes, old self, self)
@@ -365,18 +400,30 @@ fn Damper.release_due(edit self) -> List<Change<K>> {
       identical(@account(key), (old self).account(key)) and @parent(key) == (old self).parent(key)
     }
 
-    edit entry = @keys[timer.key]
-    entry.release()
-    @schedule.remove(timer.key, entry.parent)
+    @release(timer.key)
     changes.push(Change { key: timer.key, state: :up })
   }
 
   changes
 }
 
+fn Damper.release(edit self, key: K) {
+  proved require @release_time(key) is not none
+
+  claim never panics except [out_of_room]
+  claim @standing(key) is some((:up, since)) and (old self).standing(key) == (Phase.withheld, since)
+  claim identical(@account(key), (old self).account(key)) and @parent(key) == (old self).parent(key)
+  claim @keeps_other_keys(old self, key) and @schedule.size() < (old @schedule).size()
+
+  edit entry = known(edit @keys, key)
+  entry.release()
+  @schedule.remove(key, entry.parent)
+}
+
 fn Damper.move(edit self, key: K, parent: P?) {
   proved require @keys.has(key) and @keys[key].parent != parent
 
+  claim never panics except [out_of_room]
   claim every other: K { @standing(other) == (old self).standing(other) }
   claim @parent(key) == parent and @charges_nobody(old self)
   claim @keeps_other_keys(old self, key)
@@ -385,9 +432,10 @@ fn Damper.move(edit self, key: K, parent: P?) {
     (old self).parent(key) == name or @parents.keeps_waves(old @parents, name)
   }
 
-  edit entry = @keys[key]
-  @schedule.remove(key, entry.parent)
-  @parents.leave(key, entry.parent)
+  former = known(@keys, key).parent
+  leave(edit @parents, key, former)
+  @schedule.remove(key, former)
+  edit entry = known(edit @keys, key)
   entry.parent = parent
   @parents.join(key, parent)
   prove every other: K {
@@ -397,4 +445,20 @@ fn Damper.move(edit self, key: K, parent: P?) {
   }
 
   reschedule(edit @schedule, key, entry, @parents, @policy)
+}
+
+fn known<K: Key, P: Owned>(keys: Map<K, Entry<P>>, key: K) -> edit Entry<P> {
+  keys.get(key) else panic("only a key that was reported is changed, refunded or released")
+}
+
+// Inside `move` itself, the prover can't see that this call doesn't panic.
+fn leave<K: Key + Copy + Owned, P: Key + Copy + Owned>(
+  edit parents: Parents<K, P>,
+  key: K,
+  parent: P?,
+) {
+  proved require parents.fits(key, parent)
+  claim never panics
+
+  parents.leave(key, parent)
 }

@@ -75,11 +75,10 @@ pub fn Entry.flip(edit self, is_charged: Bool, now: MonotonicTime, policy: Polic
   @changed_at = now
 }
 
-pub fn Entry.release(edit self) {
-  require @phase == :withheld
-
+pub inline fn Entry.release(edit self) {
   claim every policy: Policy { identical(@owed(policy), (old self).owed(policy)) }
 
+  if @phase != :withheld { panic("only a withheld key is in the schedule") }
   @phase = :up
 }
 

@@ -3,6 +3,7 @@
 import ./account { Account }
 import ./entry { State }
 import ./policy { Policy }
+import ./room { out_of_room }
 import ./waves { Verdict, Waves }
 
 pub type Parent<K: Key + Copy + Owned> {
@@ -54,16 +55,14 @@ pub fn Parent.judge(
 pub fn Parent.add_key(edit self, key: K) {
   claim if (old self).is_valid() and not (old self).has(key) { @is_valid() }
 
-  @key_count += 1
+  @key_count = Size.of(@key_count + 1) else out_of_room()
   @keys = proof_only(@keys.with_key(key))
 }
 
-pub fn Parent.remove_key(edit self, key: K) {
-  require @key_count > 0
-
+pub inline fn Parent.remove_key(edit self, key: K) {
   claim if (old self).is_valid() and (old self).has(key) { @is_valid() }
 
-  @key_count -= 1
+  @key_count = Size.of(@key_count - 1) else panic("a key leaves only a parent that it joined")
   @keys = proof_only(@keys.without(key))
   @falls.remove(key)
   @recoveries.remove(key)

@@ -18,11 +18,11 @@ pub fn Parents.new() -> Parents<K, P> {
 pub fn Parents.account(self, name: P) -> Account? { @by_name.get(name)?.account }
 
 // When a parent's latest hold ends or ended.
-pub fn Parents.cools_at(self, parent: P?) -> MonotonicTime {
+pub inline fn Parents.cools_at(self, parent: P?) -> MonotonicTime {
   claim result == @held_until(parent)
 
   name = parent else return MonotonicTime.distant_past()
-  @by_name[name].account.held_until
+  @known(name).account.held_until
 }
 
 pub fn Parents.join(edit self, key: K, parent: P?) {
@@ -53,7 +53,7 @@ pub fn Parents.join(edit self, key: K, parent: P?) {
 }
 
 // Takes a key away from its parent, which is forgotten with its last key.
-pub fn Parents.leave(edit self, key: K, parent: P?) {
+pub inline fn Parents.leave(edit self, key: K, parent: P?) {
   claim if (old self).fits(key, parent) {
     @is_valid() and every name: P {
       every other: K {
@@ -70,12 +70,13 @@ pub fn Parents.leave(edit self, key: K, parent: P?) {
   claim every name: P { parent == name or @keeps_waves(old self, name) }
 
   name = parent else return
-  @by_name[name].remove_key(key)
-  if @by_name[name].key_count == 0 { @by_name.swap_remove(name) }
+  edit former = @known(name)
+  former.remove_key(key)
+  if former.key_count == 0 { @by_name.swap_remove(name) }
 }
 
 // Decides whether a key's change is its parent's fault.
-pub fn Parents.judge(
+pub inline fn Parents.judge(
   edit self,
   key: K,
   parent: P?,
@@ -116,7 +117,11 @@ pub fn Parents.judge(
   claim if result is :joined and parent is some(name) { not (old self).wave_has(name, key, state) }
 
   name = parent else return :alone
-  @by_name[name].judge(key, state, now, policy)
+  @known(name).judge(key, state, now, policy)
+}
+
+fn Parents.known(self, name: P) -> edit Parent<K> {
+  @by_name.get(name) else panic("a parent is kept for as long as it has a key")
 }
 
 // The claims above are written in terms of these definitions, which are never compiled.

@@ -86,7 +86,7 @@ pub fn Schedule.hold_parent(edit self, parent: P?, until: MonotonicTime) {
 }
 
 // Returns the key whose wait ends first.
-pub fn Schedule.first(self) -> Timer<K>? {
+pub inline fn Schedule.first(self) -> Timer<K>? {
   claim if @is_valid() and result is some(first) { @place(first.key)?.wait.ends_at() == first.time }
   claim every key: K {
     if @is_valid() and @place(key) is some(place) {

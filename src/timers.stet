@@ -2,6 +2,10 @@
 // logarithmic time, and a canceled timer leaves nothing behind.
 
 import sorted { SortedMap }
+import ./room { out_of_room }
+
+// How many entries a SortedMap can hold.
+const most_timers = 1 << 48
 
 // A time and a serial number, so that timers which tie come in the order that they were set.
 type Slot = (MonotonicTime, Int)
@@ -27,13 +31,28 @@ pub spec fn Timers.size(self) -> Int { @slots.size }
 
 // Sets a key's timer, in place of any that it had.
 pub fn Timers.set(edit self, key: K, time: MonotonicTime) {
+  claim never panics except [out_of_room]
   claim @get(key) == time
   claim every other: K { other == key or @get(other) == (old self).get(other) }
 
   slot = (time, @next_serial)
-  @next_serial += 1
+  @next_serial = @next_serial.checked_add(1) else out_of_room()
   if @slots.put(key, slot) is some(replaced) { _ = @queue.remove(replaced) }
-  _ = @queue.put(slot, key)
+  if @queue.size >= most_timers { out_of_room() }
+  prove every entry in @queue.entries() {
+    entry.value != key and @slots.get(entry.value) == entry.key
+  }
+
+  enqueue(edit @queue, slot, key)
+}
+
+// The prover only rules out the SortedMap's own panic in a function that requires room in it.
+fn enqueue<K>(edit queue: SortedMap<Slot, K>, slot: Slot, take key: K) {
+  require queue.size < most_timers
+
+  claim never panics
+
+  _ = queue.put(slot, key)
 }
 
 pub fn Timers.cancel(edit self, key: K) {
