@@ -49,7 +49,7 @@ pub type Damper<K: Key + Copy + Owned, P: Key + Copy + Owned> {
   parents: Parents<K, P>,
   schedule: Schedule<K, P>,
 }
-  claim @parents.is_valid() and @schedule.is_valid()
+  claim @policy.is_valid() and @parents.is_valid() and @schedule.is_valid()
 
   // A parent has just the keys that were last reported under it.
   claim every name: P {
@@ -66,7 +66,10 @@ pub type Damper<K: Key + Copy + Owned, P: Key + Copy + Owned> {
 
 pub fn Damper.new(policy: Policy = Policy {}) -> Damper<K, P> fails PolicyError {
   claim never panics
-  claim if succeeds { result.policy == policy }
+  claim succeeds == policy.is_valid()
+  claim if succeeds {
+    result.policy == policy and every key: K { result.reported(key) is none }
+  }
 
   policies.check(policy)
   now = MonotonicTime.distant_past()
@@ -85,6 +88,8 @@ pub fn Damper.report(edit self, key: K, parent: P?, state: State, now: Monotonic
   claim every other: K {
     other == key or @reported(other) == (old self).reported(other)
   }
+
+  claim every other: K { other == key or @parent(other) == (old self).parent(other) }
 
   claim if state == :down { @published(key) == :down }
   claim lists_the_news(result.changes, old self, self)
@@ -135,6 +140,7 @@ pub fn Damper.advance(edit self, now: MonotonicTime) -> Update<K> {
   // It releases just the keys that are due, and the others keep their times.
   claim @released_on_time(old self)
   claim @charges_nobody(old self)
+  claim every key: K { @parent(key) == (old self).parent(key) }
 
   @now = max(@now, now)
   changes = @release_due()
@@ -225,6 +231,7 @@ fn Damper.record(edit self, key: K, parent: P?, state: State) {
     other == key or @standing(other) == (old self).standing(other)
   }
 
+  claim every other: K { other == key or @parent(other) == (old self).parent(other) }
   claim @charges_report(old self, key, parent, state)
 
   if not @keys.has(key) {

@@ -43,8 +43,21 @@ pub PolicyError is Shown {
   fn text(self) -> Text { @message }
 }
 
+pub spec fn Policy.is_valid(self) -> Bool {
+  @penalty > 0
+    and 0 < @release_level < @limit
+    and @half_life > 0s
+    and @quorum >= 2
+    and @max_doublings >= 0
+    and @max_hold >= 0s
+    and @forgive_after >= 0s
+    and @window >= 0s
+}
+
 // Fails with the first setting that's out of range.
 pub fn check(policy: Policy) fails PolicyError {
+  claim succeeds == policy.is_valid()
+
   if policy.penalty <= 0 { fail :penalty }
   if not (0 < policy.release_level < policy.limit) { fail :release_level }
   if policy.half_life <= 0s { fail :half_life }

@@ -38,7 +38,31 @@ pub spec fn Waves.is_suspect(self, key: K) -> Bool {
   any suspect in @suspects { suspect.key == key }
 }
 
+// The other keys that changed within the window, and are in no wave.
+spec fn Waves.recent(self, key: K, now: MonotonicTime, policy: Policy) -> [Suspect<K>] {
+  @suspects.filter(suspect => suspect.key != key and now - suspect.changed_at <= policy.window)
+}
+
 pub fn Waves.observe(edit self, key: K, now: MonotonicTime, policy: Policy) -> Verdict<K> {
+  spec recent = (old self).recent(key, now, policy)
+  spec can_join = old @last_joined_at is some(time)
+    and now - time <= policy.window
+    and not (old @members).has(key)
+
+  // Each key that counts toward the quorum is named for a refund, and no other is.
+  claim match result {
+    :joined => can_join and @suspects == recent and @last_joined_at == now
+    :alone => not can_join
+      and recent.size + 1 < policy.quorum
+      and @suspects == recent + [Suspect { key, changed_at: now }]
+      and @last_joined_at == old @last_joined_at
+    :began(siblings) => not can_join
+      and recent.size + 1 >= policy.quorum
+      and siblings == recent.map(suspect => suspect.key)
+      and @suspects.is_empty()
+      and @last_joined_at == now
+  }
+
   claim every member: K {
     @members.has(member) == result.includes(member, key, (old @members).has(member))
   }
