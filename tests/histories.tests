@@ -93,8 +93,10 @@ fn Run.report(edit self, key: Int, parent: Int?, state: State) {
 // Returns how many keys were released.
 fn Run.advance(edit self) -> Int {
   before = @penalties()
+  due = Map.of(@model.keys.keys(), key => (key, @model.release_at(key)))
   @model.advance(@clock.micros())
   update = @damper.advance(at(@clock))
+  expect update.changes.map(change => due[change.key] else panic("it was withheld")).is_sorted()
   @follow_holds(before)
   @listen(update)
   update.changes.size

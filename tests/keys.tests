@@ -69,6 +69,12 @@ test "a report also releases the keys that are due, earliest first" {
   expect report(edit links, "new", :down, 1h).changes == [down("new"), up("bad"), up("worse")]
 }
 
+test "a late advance releases keys earliest first" {
+  var links = Links.new()
+  for key in ["worse", "worse", "bad"] { flap(edit links, key, 0s) }
+  expect links.advance(at(1h)).changes == [up("bad"), up("worse")]
+}
+
 test "a time in the past counts as the latest time" {
   var links = Links.new()
   _ = links.advance(at(1h))
