@@ -269,10 +269,6 @@ fn Damper.flip(edit self, key: K, state: State) {
   verdict = @judge(key, state)
   @turn(key, is_charged: verdict is :alone)
   if verdict is :began(siblings) { @refund(siblings, state) }
-  prove if verdict is :alone { @charges_key(old self, key) }
-  prove if verdict is :joined and @parent(key) is some(name) {
-    @joins_wave(old self, key, name, state)
-  }
 
   prove if verdict is :began(_) and @parent(key) is some(name) {
     @begins_wave(old self, key, name, state)
