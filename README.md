@@ -59,16 +59,25 @@ Publish every change in every `Update`, since a report on one key may release ot
 
 ## What's proved
 
-These are proved for Text keys and parents, for every call that returns.
+These are proved for Text keys and parents, and for every policy that `Damper.new` accepts. Other types run the same code, but aren't covered by the proofs. The claims are on the calls in damper.stet and in proved.stet, and src/terms.stet defines their words.
 
-- After a key is reported down, it's published as down.
-- An `Update` lists exactly the keys whose published state changed, once each and in their latest state.
-- After `report` or `advance`, no key that has been quiet for `max_hold` is withheld. If a key is withheld, `next_release` is in the future, and no later than `max_hold` after that key's last change.
-- While a key or its parent is holding, the key's recovery is published only once it has been quiet for `max_hold`. When a hold begins and ends is only tested.
-- When a change begins or joins a parent's wave, no key that enters the wave is left paying for its change, and when the key pays, no parent does. Finding which changes make up a wave, and adding up the charges that remain, are only tested.
+- **Falls.** After a key is reported down, it's published as down.
+- **News.** An `Update` lists exactly the keys whose published state changed, once each and in their latest state.
+- **Quiet keys.** After `report` or `advance`, no key that has been quiet for `max_hold` is withheld.
+- **Recoveries.** A recovery is published once neither the key nor its parent is holding, or once the key has been quiet for `max_hold`. That's at the first `report` or `advance` when either is true, and never sooner.
+- **Waking.** `next_release` is the earliest time that a withheld key is due, and the one in an `Update` is in the future. An `advance` at that time or later releases a key, and an earlier one releases none. Forgetting a key changes no other key's time.
+- **Holds.** A charge adds `penalty` to the points that are shown. It begins a hold, and counts an offense, just when it leaves them above `limit` and there was no hold already. The exception is the clock's last instant, when nothing is held. A hold's end is worked out from the points and the learned half-life, with no cutoff. That the points are at `release_level` by then is only tested.
+- **One payer.** A report changes what `status` shows of its key's penalty, or what `parent_penalty` shows for its parent, but never both, and by one charge at most. Each change is charged to its key or is in its parent's wave. When a wave begins, the parent pays once, and each sibling in it is left as if its change had cost nothing. Nothing else charges or refunds anyone. Finding which changes make up a wave is proved only for one step of one list of recent changes, and is otherwise tested.
+- **No crash.** Every call ends, and none panics, unless memory runs out or a count does. That takes 2^48 keys, or 2^63 timers in one damper's life.
+
+`stet add` still mentions 8 calls of `panic`. One of the package's seven is for those counts. The other six check its own bookkeeping at run time, and are proved never to fire.
 
 ## What's only tested
 
-- Decay, longer half-lives and forgiveness, and that a key is released just when `next_release` says. Generated histories are compared with a slow model that keeps one payer for each change.
-- That a hold begins above the limit, lasts until the points have cooled, and is one offense. The same histories check that against the points that are shown, as well as against the model.
-- That calls return. Indexes, counts and the schedule's consistency are checked at run time. The tests include extreme policies and times, and a parent with 100,000 keys.
+- Decay, and when offenses are forgiven. The proofs compare the points before and after a charge, and take the decay up to then as the code gives it.
+- That a hold ends in the microsecond when the points reach `release_level`, and that nothing is shown above `limit` without a hold. The prover can't follow `exp2` and `log2`.
+- That waves are found as NOTES.md says over a whole history, as keys move and are forgotten.
+- That keys are released earliest first.
+- Speed. test/load.stet runs a parent with 100,000 keys.
+
+Generated histories are compared with a slow model that keeps one payer for each change, and their holds are also checked against the points that are shown. Other tests try extreme policies and times. slow/import.sh, which the gate doesn't run, adds the package to a new program with its own key types, and releases that.

@@ -8,8 +8,8 @@ pub module
 part src/terms
 
 // A panic, or a call that never ends, would lose a fall, so each call below claims that it doesn't
-// panic. Write a check that rests on a claim as a `panic` and not as an index or a `require`, or a
-// program that imports this package will have to prove that claim too.
+// panic. Write a check that rests on a claim as a `panic`, and not as an index, a `require` or a
+// `proved require` on a pub function. Otherwise every importer would have to prove that claim too.
 must only panic explicitly
 must terminate
 
