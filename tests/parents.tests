@@ -129,3 +129,21 @@ test "a switch is forgotten with its last port" {
   ports.forget("c")
   expect ports.parent_penalty("switch") is none and ports.next_release() is none
 }
+
+test "a port that moves away and back can't join a wave again" {
+  var ports = Ports.new(policy)
+  _ = report(edit ports, "a b c d", :up, 0s)
+
+  // Three ports fail over together, which is a wave of falls here and one of recoveries there.
+  _ = report(edit ports, "a b c", :down, 0s)
+  for name in "a b c".words() { _ = ports.report(name, "backup", :up, at(0s)) }
+
+  // One of them goes on bouncing between the two switches for a minute.
+  var changes = List<Change<Text>>()
+  for second in 1..=60 {
+    changes += report(edit ports, "a", :down, second * 1s)
+    changes += ports.report("a", "backup", :up, at(second * 1s)).changes
+  }
+
+  expect changes == [down("a"), up("a"), down("a")]
+}
