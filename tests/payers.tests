@@ -1,0 +1,62 @@
+// Counts changes and charges in drawn histories. These tests know nothing of how waves are found,
+// so they can't share a mistake about that with the damper or the model.
+
+import damper { Damper, Penalty, Policy, State }
+import ./helpers { at }
+
+type SmallKey = Int where 0 <= it <= 3
+type SmallParent = Int where 0 <= it <= 1
+type Quorum = Int where 2 <= it <= 3
+
+// In seconds, so it may be inside the window or beyond it.
+type Gap = Int where 0 <= it <= 3
+
+type Ledger {
+  damper: Damper<Int, Int>,
+  clock: Duration = 0s,
+  changes: Map<(Int, State), Int> = Map(),
+
+  // How many times any parent has been charged, for changes to each state.
+  waves: Map<State, Int> = Map(),
+}
+
+// Nothing decays, so points count charges. Each parent has a key that stays, so it's never
+// forgotten.
+fn Ledger.new(quorum: Int, key_count: Int) -> Ledger {
+  policy = Policy { penalty: 1, half_life: Duration.from_ms(Int.max_value()), quorum }
+  var damper = Damper<Int, Int>.new(policy)
+  for parent in 0..=1 { _ = damper.report(key_count + parent, parent, :up, at(0s)) }
+  for key in 0..key_count { _ = damper.report(key, 0, :up, at(0s)) }
+  Ledger { damper }
+}
+
+fn charges(penalty: Penalty?) -> Int { penalty?.points.round().to_int() else panic("it's known") }
+
+fn Ledger.parent_charges(self) -> Int {
+  charges(@damper.parent_penalty(0)) + charges(@damper.parent_penalty(1))
+}
+
+fn Ledger.report(edit self, key: Int, parent: Int?, state: State) {
+  if @damper.status(key)?.reported != state { @changes.increment((key, state)) }
+  before = @parent_charges()
+  _ = @damper.report(key, parent, state, at(@clock))
+  @waves.get_or_insert(state, 0) += @parent_charges() - before
+}
+
+fn Ledger.change_count(self, key: Int, state: State) -> Int { @changes.get((key, state)) else 0 }
+fn Ledger.wave_count(self, state: State) -> Int { @waves.get(state) else 0 }
+
+test "a key gets at most one free change for each that a parent pays for" (
+  quorum: Quorum,
+  reports: List<(SmallKey, SmallParent?, State, Gap)>,
+) {
+  var ledger = Ledger.new(quorum, 4)
+
+  // The drawn reports are made three times, so that a way to go unpaid is used again and again.
+  for (key, parent, state, gap) in reports + reports + reports {
+    ledger.clock += gap * 1s
+    ledger.report(key, parent, state)
+    unpaid = State.all.sum(to => max(ledger.change_count(key, to) - ledger.wave_count(to), 0))
+    expect charges(ledger.damper.status(key)?.penalty) >= unpaid
+  }
+}
