@@ -67,8 +67,8 @@ These are proved for Text keys and parents, and for every policy that `Damper.ne
 - **Recoveries.** A recovery is published once neither the key nor its parent is holding, or once the key has been quiet for `max_hold`. That's at the first `report` or `advance` when either is true, and never sooner.
 - **Waking.** `next_release` is the earliest time that a withheld key is due, and the one in an `Update` is in the future. An `advance` at that time or later releases a key, and an earlier one releases none. Forgetting a key changes no other key's time.
 - **Holds.** A charge adds `penalty` to the points that are shown. It begins a hold, and counts an offense, just when it leaves them above `limit` and there was no hold already. The exception is the clock's last instant, when nothing is held. A hold's end is worked out from the points and the learned half-life, with no cutoff. That the points are at `release_level` by then is only tested.
-- **One payer.** A report changes what `status` shows of its key's penalty, or what `parent_penalty` shows for its parent, but never both, and by one charge at most. Each change is charged to its key or is in its parent's wave. When a wave begins, the parent pays once, and each sibling in it is left as if its change had cost nothing. Nothing else charges or refunds anyone. Finding which changes make up a wave is proved only for one step of one list of recent changes, and is otherwise tested.
-- **No crash.** Every call ends, and none panics, unless memory runs out or a count does. That takes 2^48 keys, or 2^63 timers in one damper's life.
+- **One payer.** A report changes what `status` shows of its key's penalty, or what `parent_penalty` shows for its parent, but never both, and by one charge at most. Each change is charged to its key or is in its parent's wave. When a wave begins, the parent pays once, and each sibling in it is left as if its change had cost nothing. No key is in a wave twice, even if it moves. Nothing else charges or refunds anyone. Finding which changes make up a wave is proved only for one step of one list of recent changes, and is otherwise tested.
+- **No crash.** Every call ends, and none panics, unless memory runs out or a count does. That takes 2^48 keys, or 2^63 timers or waves in one damper's life.
 
 `stet add` still mentions 8 calls of `panic`. One of the package's seven is for those counts. The other six check its own bookkeeping at run time, and are proved never to fire.
 

@@ -19,7 +19,7 @@ import ./src/parents { Parents }
 import ./src/policy as policies
 import ./src/room { out_of_room }
 import ./src/schedule { Place, Schedule, Wait }
-import ./src/waves { Verdict }
+import ./src/waves { Verdict, WaveNumber }
 
 pub type Penalty = accounts.Penalty
 pub type Policy = policies.Policy
@@ -62,6 +62,9 @@ pub type Damper<K: Key + Copy + Owned, P: Key + Copy + Owned> {
       == if @keys.get(key) is some(entry) { place_for(entry, @parents, @policy) } else { none }
   }
   claim every _, entry in @keys { entry.changed_at <= @now }
+  claim every _, entry in @keys {
+    max(entry.last_wave(:down), entry.last_wave(:up)) <= @parents.newest_wave
+  }
   claim every pub method { @policy == old @policy }
 
 pub fn Damper.new(policy: Policy = Policy {}) -> Damper<K, P> fails PolicyError {
@@ -104,6 +107,9 @@ pub fn Damper.report(edit self, key: K, parent: P?, state: State, now: Monotonic
   claim @charges_report(old self, key, parent, state)
   claim @shows_one_payer(old self, key, parent)
 
+  // A change joins only a wave that's later than its key's last, so no key is in a wave twice.
+  claim @remembers_waves(old self)
+
   // Only a key's own change restarts its quiet time.
   claim every other: K {
     if @reported(other) == (old self).reported(other) {
@@ -139,7 +145,7 @@ pub fn Damper.advance(edit self, now: MonotonicTime) -> Update<K> {
 
   // It releases just the keys that are due, and the others keep their times.
   claim @released_on_time(old self)
-  claim @charges_nobody(old self)
+  claim @charges_nobody(old self) and @remembers_waves(old self)
   claim every key: K { @parent(key) == (old self).parent(key) }
 
   @now = max(@now, now)
@@ -232,7 +238,7 @@ fn Damper.record(edit self, key: K, parent: P?, state: State) {
   }
 
   claim every other: K { other == key or @parent(other) == (old self).parent(other) }
-  claim @charges_report(old self, key, parent, state)
+  claim @charges_report(old self, key, parent, state) and @remembers_waves(old self)
 
   if not @keys.has(key) {
     @keys[key] = Entry.new(parent, state, @now)
@@ -264,13 +270,13 @@ fn Damper.flip(edit self, key: K, state: State) {
     (@parents.account(name) is none) == ((old @parents).account(name) is none)
   }
 
-  claim @charges_change(old self, key, @parent(key), state)
+  claim @charges_change(old self, key, @parent(key), state) and @remembers_waves(old self)
 
   verdict = @judge(key, state)
-  @turn(key, is_charged: verdict is :alone)
-  if verdict is :began(siblings) { @refund(siblings, state) }
+  @turn(key, verdict.wave())
+  if verdict is :began(wave, siblings) { @refund(siblings, state, wave) }
 
-  prove if verdict is :began(_) and @parent(key) is some(name) {
+  prove if verdict is :began(_, _) and @parent(key) is some(name) {
     @begins_wave(old self, key, name, state)
   }
 }
@@ -280,51 +286,61 @@ fn Damper.judge(edit self, key: K, state: State) -> Verdict<K> {
 
   claim never panics except [out_of_room]
 
-  parent = known(@keys, key).parent
-  verdict = @parents.judge(key, parent, state, @now, @policy)
-  if verdict is :began(_) { @schedule.hold_parent(parent, @parents.cools_at(parent)) }
+  entry = known(@keys, key)
+  parent = entry.parent
+  verdict = @parents.judge(key, parent, state, entry.last_wave(state), @now, @policy)
+  if verdict is :began(_, _) { @schedule.hold_parent(parent, @parents.cools_at(parent)) }
   verdict
 }
 
-// Turns a key to its other state.
-fn Damper.turn(edit self, key: K, is_charged: Bool) {
-  proved require @keys.has(key)
+// Turns a key to its other state, and charges it unless the change is in a wave.
+fn Damper.turn(edit self, key: K, wave: WaveNumber?) {
+  proved require @keys.has(key) and (wave else 0) <= @parents.newest_wave
 
   claim never panics except [out_of_room]
   claim @keys.has(key) and @quiet_since(key) == @now and @parent(key) == (old self).parent(key)
   claim @keys[key].phase == if (old self).reported(key) == :down { :withheld } else { :down }
-  claim identical(@account(key), (old self).account(key).charged_if(is_charged, @now, @policy))
+  claim identical(@account(key), (old self).account(key).charged_if(wave is none, @now, @policy))
+  claim every state: State {
+    last = (old self).last_wave(key, state)
+    @last_wave(key, state) == if @reported(key) == state { wave else last } else { last }
+  }
+
   claim @keeps_other_keys(old self, key)
 
   edit entry = known(edit @keys, key)
-  entry.flip(is_charged, @now, @policy)
+  entry.flip(wave, @now, @policy)
   reschedule(edit @schedule, key, entry, @parents, @policy)
 }
 
-fn Damper.refund(edit self, siblings: [K], state: State) {
-  proved require every sibling in siblings { @keys.has(sibling) }
+fn Damper.refund(edit self, siblings: [K], state: State, wave: WaveNumber) {
+  proved require wave <= @parents.newest_wave and every sibling in siblings { @keys.has(sibling) }
 
   claim never panics except [out_of_room]
-  claim @refunded(old self, siblings, state)
+  claim @refunded(old self, siblings, state, wave)
 
   for index, sibling in siblings {
-    invariant @refunded(old self, siblings[..index], state)
+    invariant @refunded(old self, siblings[..index], state, wave)
 
-    @refund_key(sibling, state)
+    @refund_key(sibling, state, wave)
   }
 }
 
-fn Damper.refund_key(edit self, key: K, state: State) {
-  proved require @keys.has(key)
+fn Damper.refund_key(edit self, key: K, state: State, wave: WaveNumber) {
+  proved require @keys.has(key) and wave <= @parents.newest_wave
 
   claim never panics except [out_of_room]
   claim @standing(key) == (old self).standing(key) and @parent(key) == (old self).parent(key)
   claim identical(@account(key), (old self).account_without(key, state))
   claim identical(@account_without(key, state), (old self).account_without(key, state))
+  claim every to: State {
+    @last_wave(key, to) == if to == state { wave } else { (old self).last_wave(key, to) }
+  }
+
   claim @keeps_other_keys(old self, key)
 
   edit entry = known(edit @keys, key)
-  entry.refund(state)
+  entry.enter_wave(state, wave)
   reschedule(edit @schedule, key, entry, @parents, @policy)
 }
 
@@ -381,6 +397,7 @@ fn Damper.release_due(edit self) -> List<Change<K>> {
   claim every key: K { @quiet_since(key) == (old self).quiet_since(key) }
   claim @released_on_time(old self)
   claim every change in result { @may_recover(change.key) }
+  claim @keeps_last_waves(old self)
   claim every key: K {
     identical(@account(key), (old self).account(key)) and @parent(key) == (old self).parent(key)
   }
@@ -391,6 +408,7 @@ fn Damper.release_due(edit self) -> List<Change<K>> {
     invariant every key: K { @reported(key) == (old self).reported(key) }
     invariant every change in changes { change.state == :up }
     invariant lists_the_news(changes, old self, self)
+    invariant @keeps_last_waves(old self)
     invariant every key: K { @quiet_since(key) == (old self).quiet_since(key) }
     invariant every key: K {
       @release_time(key) == (old self).release_time(key)
@@ -417,6 +435,7 @@ fn Damper.release(edit self, key: K) {
   claim @standing(key) is some((:up, since)) and (old self).standing(key) == (Phase.withheld, since)
   claim identical(@account(key), (old self).account(key)) and @parent(key) == (old self).parent(key)
   claim @keeps_other_keys(old self, key) and @schedule.size() < (old @schedule).size()
+  claim @keeps_last_waves(old self)
 
   edit entry = known(edit @keys, key)
   entry.release()
@@ -428,7 +447,7 @@ fn Damper.move(edit self, key: K, parent: P?) {
 
   claim never panics except [out_of_room]
   claim every other: K { @standing(other) == (old self).standing(other) }
-  claim @parent(key) == parent and @charges_nobody(old self)
+  claim @parent(key) == parent and @charges_nobody(old self) and @keeps_last_waves(old self)
   claim @keeps_other_keys(old self, key)
 
   claim every name: P {

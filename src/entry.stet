@@ -2,6 +2,7 @@
 
 import ./account { Account }
 import ./policy { Policy }
+import ./waves { WaveNumber }
 
 pub type State = up | down
 
@@ -23,11 +24,19 @@ pub type Entry<P: Owned> {
   fall_charge: MonotonicTime? = none,
   recovery_charge: MonotonicTime? = none,
   pub readonly settled: Account = Account.new(),
+
+  // The last wave of falls and of recoveries that the key was in, under any parent.
+  fall_wave: WaveNumber = 0,
+  recovery_wave: WaveNumber = 0,
 }
 
 // A key begins in the state of its first report, which is published and isn't charged.
 pub fn Entry.new(take parent: P?, state: State, now: MonotonicTime) -> Entry<P> {
   Entry { parent, phase: if state == :up { :up } else { :down }, changed_at: now }
+}
+
+pub fn Entry.last_wave(self, state: State) -> WaveNumber {
+  if state == :down { @fall_wave } else { @recovery_wave }
 }
 
 // Whether the key is charged for its latest change to this state.
@@ -50,8 +59,11 @@ pub spec fn Entry.account_without(self, state: State, policy: Policy) -> Account
   if other is some(time) { @settled.charged(time, policy) } else { @settled }
 }
 
-// Records a change to the other state. A recovery is withheld until `release` is called.
-pub fn Entry.flip(edit self, is_charged: Bool, now: MonotonicTime, policy: Policy) {
+// Records a change to the other state, which is charged unless it's in a wave. A recovery is
+// withheld until `release` is called.
+pub fn Entry.flip(edit self, wave: WaveNumber?, now: MonotonicTime, policy: Policy) {
+  spec is_charged = wave is none
+
   // A charge that was waived or refunded doesn't come back when its turn comes to be settled.
   claim (old self).is_charged_for(@phase.reported) or identical(@settled, old @settled)
   claim @is_charged_for(@phase.reported) == is_charged
@@ -70,9 +82,10 @@ pub fn Entry.flip(edit self, is_charged: Bool, now: MonotonicTime, policy: Polic
 
   edit charge = if @phase == :down { @recovery_charge } else { @fall_charge }
   if charge is some(time) { @settled.charge(time, policy) }
-  charge = if is_charged { now } else { none }
+  charge = now
   @phase = if @phase == :down { :withheld } else { :down }
   @changed_at = now
+  if wave is some(number) { @enter_wave(@phase.reported, number) }
 }
 
 pub inline fn Entry.release(edit self) {
@@ -82,16 +95,22 @@ pub inline fn Entry.release(edit self) {
   @phase = :up
 }
 
-// Takes back the charge for the key's latest change to this state.
-pub fn Entry.refund(edit self, state: State) {
+// Puts the key's latest change to this state in a wave, and takes back the charge for it.
+pub fn Entry.enter_wave(edit self, state: State, wave: WaveNumber) {
   claim every policy: Policy {
     identical(@owed(policy), (old self).account_without(state, policy))
       and identical(@account_without(state, policy), (old self).account_without(state, policy))
   }
 
   match state {
-    :down => @fall_charge = none
-    :up => @recovery_charge = none
+    :down => {
+      @fall_charge = none
+      @fall_wave = wave
+    }
+    :up => {
+      @recovery_charge = none
+      @recovery_wave = wave
+    }
   }
 }
 

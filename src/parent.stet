@@ -4,7 +4,7 @@ import ./account { Account }
 import ./entry { State }
 import ./policy { Policy }
 import ./room { out_of_room }
-import ./waves { Verdict, Waves }
+import ./waves { Verdict, WaveNumber, Waves }
 
 pub type Parent<K: Key + Copy + Owned> {
   pub readonly account: Account,
@@ -38,17 +38,19 @@ pub fn Parent.judge(
   edit self,
   key: K,
   state: State,
+  last_wave: WaveNumber,
+  new_wave: WaveNumber,
   now: MonotonicTime,
   policy: Policy,
 ) -> Verdict<K> {
   claim if (old self).is_valid() and @has(key) { @is_valid() }
-  claim if (old self).is_valid() and result is :began(siblings) {
+  claim if (old self).is_valid() and result is :began(_, siblings) {
     every sibling in siblings { sibling != key and @has(sibling) }
   }
 
   edit waves = if state == :down { @falls } else { @recoveries }
-  verdict = waves.observe(key, now, policy)
-  if verdict is :began(_) { @account.charge(now, policy) }
+  verdict = waves.observe(key, last_wave, new_wave, now, policy)
+  if verdict is :began(_, _) { @account.charge(now, policy) }
   verdict
 }
 
@@ -68,7 +70,6 @@ pub inline fn Parent.remove_key(edit self, key: K) {
   @recoveries.remove(key)
 }
 
-// Whether a key is in the latest wave to this state.
-pub spec fn Parent.wave_has(self, key: K, state: State) -> Bool {
-  if state == :down { @falls.members.has(key) } else { @recoveries.members.has(key) }
+pub spec fn Parent.has_wave(self, state: State, wave: WaveNumber) -> Bool {
+  if state == :down { @falls.has(wave) } else { @recoveries.has(wave) }
 }

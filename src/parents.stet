@@ -5,14 +5,20 @@ import ./account { Account }
 import ./entry { State }
 import ./parent { Parent }
 import ./policy { Policy }
-import ./waves { Verdict }
+import ./room { out_of_room }
+import ./waves { Verdict, WaveNumber }
 
-pub type Parents<K: Key + Copy + Owned, P: Key + Copy + Owned> { by_name: Map<P, Parent<K>> }
+pub type Parents<K: Key + Copy + Owned, P: Key + Copy + Owned> {
+  by_name: Map<P, Parent<K>>,
+
+  // The last wave that any parent was charged for.
+  pub readonly newest_wave: WaveNumber,
+}
 
 pub fn Parents.new() -> Parents<K, P> {
   claim result.is_valid()
 
-  Parents { by_name: Map() }
+  Parents { by_name: Map(), newest_wave: 0 }
 }
 
 pub fn Parents.account(self, name: P) -> Account? { @by_name.get(name)?.account }
@@ -81,6 +87,7 @@ pub inline fn Parents.judge(
   key: K,
   parent: P?,
   state: State,
+  last_wave: WaveNumber,
   now: MonotonicTime,
   policy: Policy,
 ) -> Verdict<K> {
@@ -89,13 +96,13 @@ pub inline fn Parents.judge(
     every other: K { @has(name, other) == (old self).has(name, other) }
   }
 
-  claim if (old self).is_valid() and result is :began(siblings) {
+  claim if (old self).is_valid() and result is :began(_, siblings) {
     parent is some(name) and every sibling in siblings { sibling != key and @has(name, sibling) }
   }
 
   // A parent is charged once if a wave begins, and otherwise no parent is.
   claim every name: P {
-    if parent == name and result is :began(_) {
+    if parent == name and result is :began(_, _) {
       identical(
         @account(name),
         (old self).account(name).map(account => account.charged(now, policy)),
@@ -105,19 +112,24 @@ pub inline fn Parents.judge(
     }
   }
 
-  claim if parent is some(name) {
-    every member: K {
-      @wave_has(name, member, state)
-        == result.includes(member, key, (old self).wave_has(name, member, state))
-    }
-  } else {
-    result is :alone
+  claim match result {
+    :alone => @newest_wave == old @newest_wave
+    :joined(wave) => @newest_wave == old @newest_wave
+      and last_wave < wave
+      and (if (old self).is_valid() { wave <= @newest_wave })
+      and parent is some(name)
+      and (old self).has_wave(name, state, wave)
+    :began(wave, _) => @newest_wave == old @newest_wave + 1
+      and wave == @newest_wave
+      and parent is some(name)
+      and @has_wave(name, state, wave)
   }
 
-  claim if result is :joined and parent is some(name) { not (old self).wave_has(name, key, state) }
-
   name = parent else return :alone
-  @known(name).judge(key, state, now, policy)
+  new_wave = @newest_wave.checked_add(1) else out_of_room()
+  verdict = @known(name).judge(key, state, last_wave, new_wave, now, policy)
+  if verdict is :began(_, _) { @newest_wave = new_wave }
+  verdict
 }
 
 fn Parents.known(self, name: P) -> edit Parent<K> {
@@ -130,7 +142,13 @@ pub spec fn Parents.is_valid(self) -> Bool {
   opaque
 
   every name: P {
-    if @by_name.get(name) is some(parent) { parent.is_valid() and parent.key_count > 0 }
+    if @by_name.get(name) is some(parent) {
+      parent.is_valid() and parent.key_count > 0 and every state: State {
+        every wave: WaveNumber {
+          if parent.has_wave(state, wave) { wave <= @newest_wave }
+        }
+      }
+    }
   }
 }
 
@@ -152,15 +170,14 @@ pub spec fn Parents.has(self, name: P, key: K) -> Bool {
   @by_name.get(name) is some(parent) and parent.has(key)
 }
 
-// Whether a key is in a parent's latest wave to this state.
-pub spec fn Parents.wave_has(self, name: P, key: K, state: State) -> Bool {
-  @by_name.get(name) is some(parent) and parent.wave_has(key, state)
+pub spec fn Parents.has_wave(self, name: P, state: State, wave: WaveNumber) -> Bool {
+  @by_name.get(name) is some(parent) and parent.has_wave(state, wave)
 }
 
 pub spec fn Parents.keeps_waves(self, before: Parents<K, P>, name: P) -> Bool {
-  every key: K {
-    every state: State {
-      @wave_has(name, key, state) == before.wave_has(name, key, state)
+  every state: State {
+    every wave: WaveNumber {
+      @has_wave(name, state, wave) == before.has_wave(name, state, wave)
     }
   }
 }

@@ -162,20 +162,22 @@ spec fn Damper.charges_key(self, before: Damper<K, P>, key: K) -> Bool {
     and @keeps_parent_accounts(before, but: none)
 }
 
-// The key enters a wave that its parent has already paid for.
+// The key enters a wave that its parent has already paid for, and that's later than its last.
 spec fn Damper.joins_wave(self, before: Damper<K, P>, key: K, name: P, state: State) -> Bool {
-  @parents.wave_has(name, key, state)
-    and not before.parents.wave_has(name, key, state)
+  before.parents.has_wave(name, state, @last_wave(key, state))
+    and @last_wave(key, state) > before.last_wave(key, state)
     and @charges_nobody(before)
 }
 
 // The parent pays once, the key doesn't, and each sibling in the wave gets its charge back.
 spec fn Damper.begins_wave(self, before: Damper<K, P>, key: K, name: P, state: State) -> Bool {
+  wave = @parents.newest_wave
   identical(@parent_account(name), before.parent_account(name).charged(@now, @policy))
     and @keeps_parent_accounts(before, but: name)
-    and @parents.wave_has(name, key, state)
+    and wave > before.parents.newest_wave
+    and @last_wave(key, state) == wave
     and every other: K {
-      is_refunded = other != key and @parents.wave_has(name, other, state)
+      is_refunded = other != key and @last_wave(other, state) == wave
       identical(
         @account(other),
         if is_refunded { before.account_without(other, state) } else { before.account(other) },
@@ -188,8 +190,15 @@ spec fn Damper.charges_nobody(self, before: Damper<K, P>) -> Bool {
     and @keeps_parent_accounts(before, but: none)
 }
 
-// These keys pay nothing for their latest change to this state, and nothing else has changed.
-spec fn Damper.refunded(self, before: Damper<K, P>, siblings: [K], state: State) -> Bool {
+// These keys' latest changes to this state are in the wave, and cost them nothing. Nothing else has
+// changed.
+spec fn Damper.refunded(
+  self,
+  before: Damper<K, P>,
+  siblings: [K],
+  state: State,
+  wave: WaveNumber,
+) -> Bool {
   every key: K {
     @standing(key) == before.standing(key)
       and @parent(key) == before.parent(key)
@@ -198,6 +207,27 @@ spec fn Damper.refunded(self, before: Damper<K, P>, siblings: [K], state: State)
         @account(key),
         if siblings.has(key) { before.account_without(key, state) } else { before.account(key) },
       )
+      and every to: State {
+        @last_wave(key, to)
+          == if to == state and siblings.has(key) { wave } else { before.last_wave(key, to) }
+      }
+  }
+}
+
+spec fn Damper.last_wave(self, key: K, state: State) -> WaveNumber {
+  @keys.get(key)?.last_wave(state) else 0
+}
+
+// No key's last wave has gone back to an earlier one.
+spec fn Damper.remembers_waves(self, before: Damper<K, P>) -> Bool {
+  every key: K {
+    every state: State { @last_wave(key, state) >= before.last_wave(key, state) }
+  }
+}
+
+spec fn Damper.keeps_last_waves(self, before: Damper<K, P>) -> Bool {
+  every key: K {
+    every state: State { @last_wave(key, state) == before.last_wave(key, state) }
   }
 }
 
@@ -237,7 +267,9 @@ proof fn charges_after_move<K: Key + Copy + Owned, P: Key + Copy + Owned>(
   state: State,
 ) {
   require moved.policy == before.policy,
+    moved.parents.newest_wave == before.parents.newest_wave,
     moved.charges_nobody(before),
+    moved.keeps_last_waves(before),
     moved.keeps_other_keys(before, key)
   require if parent is some(name) {
     moved.parents.account(name) is not none and moved.parents.keeps_waves(before.parents, name)

@@ -1,86 +1,99 @@
 // Finds waves: changes by several siblings to the same state at about the same time.
 //
 // A wave begins when `quorum` different keys have changed within `window`. Others can join it for
-// as long as each comes within `window` of the one before, so a slow reboot is a single wave. A key
-// joins a wave only once, so that one which flaps by itself can't hide in it.
+// as long as each comes within `window` of the one before, so a slow reboot is a single wave.
+//
+// A damper numbers its waves as they begin, whatever their parents. Each key remembers the last one
+// that it was in, and can join only a later one. So a key that flaps by itself can't hide in a
+// wave, even by leaving its parent and coming back.
 
 import ./policy { Policy }
 
-pub type Verdict<K> =
-  | alone           // The change is in no wave, though it may yet help to begin one.
-  | joined          // The change is in a wave that had already begun.
-  | began(List<K>)  // The change began a wave, along with the latest changes of these other keys.
+// The first wave is 1, so a key that has been in none has 0.
+pub type WaveNumber = Int where it >= 0
 
-// Whether `member` is in the latest wave after this verdict on `key`.
-pub spec fn Verdict.includes<K: Key>(self, member: K, key: K, was_member: Bool) -> Bool {
+pub type Verdict<K> =
+  | alone                       // The change is in no wave, though it may yet help to begin one.
+  | joined(WaveNumber)          // The change is in a wave that had already begun.
+  | began(WaveNumber, List<K>)  // It began a wave, along with the latest changes of these keys.
+
+pub fn Verdict.wave(self) -> WaveNumber? {
   match self {
-    :alone => was_member
-    :joined => member == key or was_member
-    :began(siblings) => member == key or siblings.has(member)
+    :alone => none
+    :joined(wave) | :began(wave, _) => wave
   }
 }
 
 data Suspect<K> { key: K, changed_at: MonotonicTime }
+data Wave { number: WaveNumber, last_joined_at: MonotonicTime }
 
 // Watches the changes to one state among the keys of one parent.
 pub type Waves<K: Key + Copy + Owned> {
   // The keys whose latest change is in no wave. There are always fewer than `quorum`.
   suspects: List<Suspect<K>>,
-
-  // The keys in the latest wave, and when the last of them joined.
-  pub readonly members: Set<K>,
-  last_joined_at: MonotonicTime?,
+  latest: Wave?,
 }
 
-pub fn Waves.new() -> Waves<K> { Waves { suspects: [], members: Set(), last_joined_at: none } }
+pub fn Waves.new() -> Waves<K> { Waves { suspects: [], latest: none } }
 
 pub spec fn Waves.is_suspect(self, key: K) -> Bool {
   any suspect in @suspects { suspect.key == key }
 }
+
+pub spec fn Waves.has(self, wave: WaveNumber) -> Bool { @latest?.number == wave }
 
 // The other keys that changed within the window, and are in no wave.
 spec fn Waves.recent(self, key: K, now: MonotonicTime, policy: Policy) -> [Suspect<K>] {
   @suspects.filter(suspect => suspect.key != key and now - suspect.changed_at <= policy.window)
 }
 
-pub fn Waves.observe(edit self, key: K, now: MonotonicTime, policy: Policy) -> Verdict<K> {
+// `last_wave` is the last one that the key was in, and `new_wave` is the number for one that
+// begins.
+pub fn Waves.observe(
+  edit self,
+  key: K,
+  last_wave: WaveNumber,
+  new_wave: WaveNumber,
+  now: MonotonicTime,
+  policy: Policy,
+) -> Verdict<K> {
   spec recent = (old self).recent(key, now, policy)
-  spec can_join = old @last_joined_at is some(time)
-    and now - time <= policy.window
-    and not (old @members).has(key)
+  spec can_join = old @latest is some(wave)
+    and now - wave.last_joined_at <= policy.window
+    and wave.number > last_wave
 
   // Each key that counts toward the quorum is named for a refund, and no other is.
   claim match result {
-    :joined => can_join and @suspects == recent and @last_joined_at == now
+    :joined(number) => can_join
+      and (old self).has(number)
+      and @suspects == recent
+      and @latest == Wave { number, last_joined_at: now }
     :alone => not can_join
       and recent.size + 1 < policy.quorum
       and @suspects == recent + [Suspect { key, changed_at: now }]
-      and @last_joined_at == old @last_joined_at
-    :began(siblings) => not can_join
+      and @latest == old @latest
+    :began(number, siblings) => not can_join
+      and number == new_wave
       and recent.size + 1 >= policy.quorum
       and siblings == recent.map(suspect => suspect.key)
       and @suspects.is_empty()
-      and @last_joined_at == now
+      and @latest == Wave { number, last_joined_at: now }
   }
 
-  claim every member: K {
-    @members.has(member) == result.includes(member, key, (old @members).has(member))
-  }
-
-  claim if result is :joined { not (old @members).has(key) }
   claim every other: K {
     if @is_suspect(other) { other == key or (old self).is_suspect(other) }
   }
 
-  claim if result is :began(siblings) {
+  claim if result is :began(_, siblings) {
     every sibling in siblings { sibling != key and (old self).is_suspect(sibling) }
   }
 
   @suspects.retain(suspect => suspect.key != key and now - suspect.changed_at <= policy.window)
-  if @last_joined_at is some(time) and now - time <= policy.window and not @members.has(key) {
-    @members.add(key)
-    @last_joined_at = now
-    return :joined
+  if edit @latest is some(wave)
+      and now - wave.last_joined_at <= policy.window
+      and wave.number > last_wave {
+    wave.last_joined_at = now
+    return :joined(wave.number)
   }
 
   if @suspects.size + 1 < policy.quorum {
@@ -90,10 +103,8 @@ pub fn Waves.observe(edit self, key: K, now: MonotonicTime, policy: Policy) -> V
 
   others = @suspects.map(suspect => suspect.key)
   @suspects.clear()
-  @members = Set.of(others)
-  @members.add(key)
-  @last_joined_at = now
-  :began(others)
+  @latest = Wave { number: new_wave, last_joined_at: now }
+  :began(new_wave, others)
 }
 
 // Forgets a key that has left the parent.
@@ -103,5 +114,4 @@ pub fn Waves.remove(edit self, key: K) {
   }
 
   @suspects.retain(suspect => suspect.key != key)
-  _ = @members.swap_remove(key)
 }

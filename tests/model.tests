@@ -79,9 +79,10 @@ fn Model.move(edit self, key: Int, parent: Int?) {
 fn Model.blame(edit self, key: Int, parent: Int?, state: State) {
   since = @now - @policy.window.micros()
   if @waves.find_last_where(wave => wave.parent == parent and wave.state == state) is some(latest) {
-    is_member =
-      @events.any(event => (event.key, event.parent) == (key, parent) and event.wave == latest)
-    if @waves[latest].last_joined >= since and not is_member {
+    is_past = @events.any(
+      event => (event.key, event.state) == (key, state) and (event.wave else -1) >= latest
+    )
+    if @waves[latest].last_joined >= since and not is_past {
       @waves[latest].last_joined = @now
       @events[@events.size - 1].wave = latest
       return
