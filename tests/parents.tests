@@ -147,3 +147,22 @@ test "a port that moves away and back can't join a wave again" {
 
   expect changes == [down("a"), up("a"), down("a")]
 }
+
+test "two outages that are reported port by port cost the switch the same, whatever its size" {
+  var ports = Ports.new(policy)
+  names = List.filled_by(each(5, 48, 1000), port => "eth{port}")
+  for name in names { flap(edit ports, name, 0s) }
+  expect ports.parent_penalty("switch")?.points == 4000.0
+  expect ports.next_release() == at(2m)
+}
+
+test "a slow reboot in which each port bounces as it comes up is four waves" {
+  var ports = Ports.new(Policy { ..policy, half_life: 1000h })
+  names = List.filled_by(48, port => "eth{port}")
+  for state in [State.up, :down] { _ = report(edit ports, names.join(" "), state, 0s) }
+  for port, name in names {
+    for state in [State.up, :down, :up] { _ = report(edit ports, name, state, 1m + port * 100ms) }
+  }
+
+  expect ports.parent_penalty("switch")?.points.round() == 4000.0
+}
