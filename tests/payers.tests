@@ -4,7 +4,9 @@
 import damper { Damper, Penalty, Policy, State }
 import ./helpers { at }
 
-type SmallKey = Int where 0 <= it <= 3
+const key_count = 5
+
+type SmallKey = Int where 0 <= it < key_count
 type SmallParent = Int where 0 <= it <= 1
 type Quorum = Int where 2 <= it <= 3
 
@@ -22,7 +24,7 @@ type Ledger {
 
 // Nothing decays, so points count charges. Each parent has a key that stays, so it's never
 // forgotten.
-fn Ledger.new(quorum: Int, key_count: Int) -> Ledger {
+fn Ledger.new(quorum: Int) -> Ledger {
   policy = Policy { penalty: 1, half_life: Duration.from_ms(Int.max_value()), quorum }
   var damper = Damper<Int, Int>.new(policy)
   for parent in 0..=1 { _ = damper.report(key_count + parent, parent, :up, at(0s)) }
@@ -50,7 +52,7 @@ test "a key gets at most one free change for each that a parent pays for" (
   quorum: Quorum,
   reports: List<(SmallKey, SmallParent?, State, Gap)>,
 ) {
-  var ledger = Ledger.new(quorum, 4)
+  var ledger = Ledger.new(quorum)
 
   // The drawn reports are made three times, so that a way to go unpaid is used again and again.
   for (key, parent, state, gap) in reports + reports + reports {
@@ -58,5 +60,20 @@ test "a key gets at most one free change for each that a parent pays for" (
     ledger.report(key, parent, state)
     unpaid = State.all.sum(to => max(ledger.change_count(key, to) - ledger.wave_count(to), 0))
     expect charges(ledger.damper.status(key)?.penalty) >= unpaid
+  }
+}
+
+test "in one window, a parent pays for no more changes than a quorum of its keys have each made" (
+  quorum: Quorum,
+  turns: List<SmallKey>,
+) {
+  var ledger = Ledger.new(quorum)
+  for key in turns {
+    ledger.clock += ledger.damper.policy.window / turns.size
+    ledger.report(key, 0, if ledger.damper.status(key)?.reported == :up { :down } else { :up })
+    for state in State.all {
+      counts = List.filled_by(key_count, sibling => ledger.change_count(sibling, state))
+      expect ledger.wave_count(state) <= counts.sorted()[key_count - quorum]
+    }
   }
 }
