@@ -26,6 +26,7 @@ None.
 - A parent has a penalty but no state, and withholds only its own keys. A switch can also be reported as a key, under its rack, and then has a separate penalty in each role.
 - The first keys of a wave are charged until the quorum is reached, and then refunded, along with any hold or offense that the charge caused. Only a key's latest fall and latest recovery can be refunded.
 - A recovery that has been published is never taken back, even if it turns out to be in the wave that takes the parent over the limit.
-- A wave stays open while each new key joins within `window` of the last. A key can join only a wave that began after the last one that it was in, under any parent. So it joins each only once, even if it moves, and its further changes are its own unless they make a new wave.
+- A wave stays open while each new key joins within `window` of the last, even if later waves have begun.
+- A change joins the oldest open wave that began after the last one that its key was in, under any parent. So a key joins each wave only once, even if it moves, and its further changes are its own unless they make a new wave.
 - A report that names another parent, or none, moves the key. It keeps its own penalty, and leaves its old parent's hold behind.
 - A parent's penalty is forgotten when its last key moves or is forgotten. Forgetting a key publishes nothing.

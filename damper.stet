@@ -15,11 +15,12 @@ must terminate
 
 import ./src/account as accounts { Account }
 import ./src/entry as entries { Entry, Phase }
+import ./src/open_waves { WaveNumber }
 import ./src/parents { Parents }
 import ./src/policy as policies
 import ./src/room { out_of_room }
 import ./src/schedule { Place, Schedule, Wait }
-import ./src/waves { Verdict, WaveNumber }
+import ./src/waves { Verdict }
 
 pub type Penalty = accounts.Penalty
 pub type Policy = policies.Policy

@@ -1,8 +1,8 @@
 // What a damper knows about one key.
 
 import ./account { Account }
+import ./open_waves { WaveNumber }
 import ./policy { Policy }
-import ./waves { WaveNumber }
 
 pub type State = up | down
 

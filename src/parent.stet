@@ -2,9 +2,10 @@
 
 import ./account { Account }
 import ./entry { State }
+import ./open_waves { WaveNumber }
 import ./policy { Policy }
 import ./room { out_of_room }
-import ./waves { Verdict, WaveNumber, Waves }
+import ./waves { Verdict, Waves }
 
 pub type Parent<K: Key + Copy + Owned> {
   pub readonly account: Account,

@@ -3,10 +3,11 @@
 
 import ./account { Account }
 import ./entry { State }
+import ./open_waves { WaveNumber }
 import ./parent { Parent }
 import ./policy { Policy }
 import ./room { out_of_room }
-import ./waves { Verdict, WaveNumber }
+import ./waves { Verdict }
 
 pub type Parents<K: Key + Copy + Owned, P: Key + Copy + Owned> {
   by_name: Map<P, Parent<K>>,

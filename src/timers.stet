@@ -2,10 +2,7 @@
 // logarithmic time, and a canceled timer leaves nothing behind.
 
 import sorted { SortedMap }
-import ./room { out_of_room }
-
-// How many entries a SortedMap can hold.
-const most_timers = 1 << 48
+import ./room { out_of_room, put_in }
 
 // A time and a serial number, so that timers which tie come in the order that they were set.
 type Slot = (MonotonicTime, Int)
@@ -38,21 +35,11 @@ pub fn Timers.set(edit self, key: K, time: MonotonicTime) {
   slot = (time, @next_serial)
   @next_serial = @next_serial.checked_add(1) else out_of_room()
   if @slots.put(key, slot) is some(replaced) { _ = @queue.remove(replaced) }
-  if @queue.size >= most_timers { out_of_room() }
   prove every entry in @queue.entries() {
     entry.value != key and @slots.get(entry.value) == entry.key
   }
 
-  enqueue(edit @queue, slot, key)
-}
-
-// The prover only rules out the SortedMap's own panic in a function that requires room in it.
-fn enqueue<K>(edit queue: SortedMap<Slot, K>, slot: Slot, take key: K) {
-  require queue.size < most_timers
-
-  claim never panics
-
-  _ = queue.put(slot, key)
+  put_in(edit @queue, slot, key)
 }
 
 pub fn Timers.cancel(edit self, key: K) {

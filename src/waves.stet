@@ -5,12 +5,11 @@
 //
 // A damper numbers its waves as they begin, whatever their parents. Each key remembers the last one
 // that it was in, and can join only a later one. So a key that flaps by itself can't hide in a
-// wave, even by leaving its parent and coming back.
+// wave, even by leaving its parent and coming back. It joins the oldest that it can, so a key
+// that's reported late takes its place in each of the waves that its siblings began.
 
+import ./open_waves { OpenWaves, WaveNumber }
 import ./policy { Policy }
-
-// The first wave is 1, so a key that has been in none has 0.
-pub type WaveNumber = Int where it >= 0
 
 pub type Verdict<K> =
   | alone                       // The change is in no wave, though it may yet help to begin one.
@@ -25,22 +24,25 @@ pub fn Verdict.wave(self) -> WaveNumber? {
 }
 
 data Suspect<K> { key: K, changed_at: MonotonicTime }
-data Wave { number: WaveNumber, last_joined_at: MonotonicTime }
 
 // Watches the changes to one state among the keys of one parent.
 pub type Waves<K: Key + Copy + Owned> {
   // The keys whose latest change is in no wave. There are always fewer than `quorum`.
   suspects: List<Suspect<K>>,
-  latest: Wave?,
+  open: OpenWaves,
 }
 
-pub fn Waves.new() -> Waves<K> { Waves { suspects: [], latest: none } }
+pub fn Waves.new() -> Waves<K> { Waves { suspects: [], open: OpenWaves.new() } }
 
 pub spec fn Waves.is_suspect(self, key: K) -> Bool {
   any suspect in @suspects { suspect.key == key }
 }
 
-pub spec fn Waves.has(self, wave: WaveNumber) -> Bool { @latest?.number == wave }
+pub spec fn Waves.has(self, wave: WaveNumber) -> Bool { @open.last_joined_at(wave) is not none }
+
+spec fn Waves.is_open(self, wave: WaveNumber, now: MonotonicTime, policy: Policy) -> Bool {
+  @open.is_open(wave, now, policy.window)
+}
 
 // The other keys that changed within the window, and are in no wave.
 spec fn Waves.recent(self, key: K, now: MonotonicTime, policy: Policy) -> [Suspect<K>] {
@@ -58,26 +60,36 @@ pub fn Waves.observe(
   policy: Policy,
 ) -> Verdict<K> {
   spec recent = (old self).recent(key, now, policy)
-  spec can_join = old @latest is some(wave)
-    and now - wave.last_joined_at <= policy.window
-    and wave.number > last_wave
+  spec can_join = any wave: WaveNumber {
+    wave > last_wave and (old self).is_open(wave, now, policy)
+  }
 
   // Each key that counts toward the quorum is named for a refund, and no other is.
   claim match result {
-    :joined(number) => can_join
-      and (old self).has(number)
+    :joined(wave) => wave > last_wave
+      and (old self).is_open(wave, now, policy)
+      and (every older in last_wave + 1..wave { not (old self).is_open(older, now, policy) })
       and @suspects == recent
-      and @latest == Wave { number, last_joined_at: now }
     :alone => not can_join
       and recent.size + 1 < policy.quorum
       and @suspects == recent + [Suspect { key, changed_at: now }]
-      and @latest == old @latest
-    :began(number, siblings) => not can_join
-      and number == new_wave
+    :began(wave, siblings) => not can_join
+      and wave == new_wave
       and recent.size + 1 >= policy.quorum
       and siblings == recent.map(suspect => suspect.key)
       and @suspects.is_empty()
-      and @latest == Wave { number, last_joined_at: now }
+  }
+
+  // Only time closes a wave.
+  claim every wave: WaveNumber {
+    @open.last_joined_at(wave)
+      == if result.wave() == wave {
+        some(now)
+      } else if (old self).is_open(wave, now, policy) {
+        (old @open).last_joined_at(wave)
+      } else {
+        none
+      }
   }
 
   claim every other: K {
@@ -89,11 +101,10 @@ pub fn Waves.observe(
   }
 
   @suspects.retain(suspect => suspect.key != key and now - suspect.changed_at <= policy.window)
-  if edit @latest is some(wave)
-      and now - wave.last_joined_at <= policy.window
-      and wave.number > last_wave {
-    wave.last_joined_at = now
-    return :joined(wave.number)
+  @open.close_idle(now, policy.window)
+  if @open.first_after(last_wave) is some(wave) {
+    @open.keep_open(wave, now)
+    return :joined(wave)
   }
 
   if @suspects.size + 1 < policy.quorum {
@@ -103,7 +114,7 @@ pub fn Waves.observe(
 
   others = @suspects.map(suspect => suspect.key)
   @suspects.clear()
-  @latest = Wave { number: new_wave, last_joined_at: now }
+  @open.keep_open(new_wave, now)
   :began(new_wave, others)
 }
 

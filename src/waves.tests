@@ -39,6 +39,12 @@ test "a key can't join a wave twice, but a quorum of them begins another" {
   expect found[3..] == [:alone, :alone, :began(2, [3, 2])]
 }
 
+test "a late key joins each wave that's still open, oldest first" {
+  both: List<(Int, Duration)> = [(1, 0s), (2, 0s), (3, 0s), (1, 1s), (2, 1s), (3, 1s)]
+  expect verdicts(both + [(4, 2s), (4, 2s), (4, 2s)])[6..] == [:joined(1), :joined(2), :alone]
+  expect verdicts(both + [(4, 2s + 1us), (4, 3s)])[6..] == [:joined(2), :alone]
+}
+
 test "a key that has left doesn't count toward a quorum" {
   var waves = Waves<Int>.new()
   for key in [1, 2] { _ = waves.observe(key, 0, 1, Clock.monotonic(), Policy {}) }

@@ -78,13 +78,12 @@ fn Model.move(edit self, key: Int, parent: Int?) {
 // Puts the newest event in a wave, if it belongs in one.
 fn Model.blame(edit self, key: Int, parent: Int?, state: State) {
   since = @now - @policy.window.micros()
-  if @waves.find_last_where(wave => wave.parent == parent and wave.state == state) is some(latest) {
-    is_past = @events.any(
-      event => (event.key, event.state) == (key, state) and (event.wave else -1) >= latest
-    )
-    if @waves[latest].last_joined >= since and not is_past {
-      @waves[latest].last_joined = @now
-      @events[@events.size - 1].wave = latest
+  earlier = @events.filter(event => (event.key, event.state) == (key, state))
+  for index in (earlier.filter_map(event => event.wave).max() else -1) + 1..@waves.size {
+    wave = @waves[index]
+    if (wave.parent, wave.state) == (parent, state) and wave.last_joined >= since {
+      @waves[index].last_joined = @now
+      @events[@events.size - 1].wave = index
       return
     }
   }
