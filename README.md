@@ -43,7 +43,7 @@ That prints up, down, up and down at once, and the last up three seconds later. 
 | `published(key)`, `status(key)`, `parent_penalty(parent)` | Show what was published, and who is charged with what. |
 | `forget(key)` | Drops a key. Keys are kept until you do. |
 
-Publish every change in every `Update`, since a report on one key may release others, and reset your timer after each. Keys have to be unique across parents. The package reads no clock and keeps everything in memory. A change takes logarithmic time in the number of keys, plus time in proportion to `quorum`.
+Publish every change in every `Update`, since a report on one key may release others, and reset your timer after each. Keys have to be unique across parents. The package reads no clock and keeps everything in memory. A change takes logarithmic time on average, whatever the policy.
 
 | `Policy` | Default | Meaning |
 |-|-|-|
@@ -78,6 +78,6 @@ These are proved for Text keys and parents, and for every policy that `Damper.ne
 - That a hold ends in the microsecond when the points reach `release_level`, and that nothing is shown above `limit` without a hold. The prover can't follow `exp2` and `log2`.
 - That waves are found as NOTES.md says over a whole history, as keys move and are forgotten.
 - That keys are released earliest first.
-- Speed. test/load.stet runs a parent with 100,000 keys.
+- Speed. test/load.stet runs a parent with 100,000 keys, and test/scaling.stet tries high quorums and long windows.
 
 Generated histories are compared with a slow model that keeps one payer for each change, and their holds are also checked against the points that are shown. Other tests try extreme policies and times. slow/import.sh, which the gate doesn't run, adds the package to a new program with its own key types, and releases that.

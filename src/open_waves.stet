@@ -29,7 +29,7 @@ pub spec fn OpenWaves.is_open(
   now: MonotonicTime,
   window: Duration,
 ) -> Bool {
-  @last_joined_at(wave) is some(time) and now - time <= window
+  @last_joins.is_within(wave, window, now)
 }
 
 // Records that a wave has begun, or that a key has joined it.

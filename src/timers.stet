@@ -12,7 +12,7 @@ pub type Timers<K: Key + Copy + Owned> {
   queue: SortedMap<Slot, K>,
   next_serial: Int,
 }
-  claim @queue.is_valid()
+  claim @queue.is_valid() and @queue.size == @slots.size
   claim every key, slot in @slots { @queue.get(slot) == key and slot.1 < @next_serial }
   claim every entry in @queue.entries() { @slots.get(entry.value) == entry.key }
 
@@ -24,7 +24,7 @@ pub fn Timers.new() -> Timers<K> {
 
 pub fn Timers.get(self, key: K) -> MonotonicTime? { (try @slots.get(key)).0 }
 
-pub spec fn Timers.size(self) -> Int { @slots.size }
+pub fn Timers.size(self) -> Size { @slots.size }
 
 // Sets a key's timer, in place of any that it had.
 pub fn Timers.set(edit self, key: K, time: MonotonicTime) {
@@ -48,6 +48,39 @@ pub fn Timers.cancel(edit self, key: K) {
   claim every other: K { other == key or @get(other) == (old self).get(other) }
 
   if @slots.swap_remove(key) is some(slot) { _ = @queue.remove(slot) }
+}
+
+// Cancels each timer that's more than `age` in the past.
+pub fn Timers.cancel_older_than(edit self, age: Duration, now: MonotonicTime) {
+  claim every key: K {
+    @get(key) == if (old self).is_within(key, age, now) { (old self).get(key) } else { none }
+  }
+
+  while @first() is some(timer) and now - timer.time > age {
+    decreases @size()
+    invariant every key: K {
+      @get(key) == (old self).get(key)
+        or (@get(key) is none and not (old self).is_within(key, age, now))
+    }
+
+    @cancel(timer.key)
+  }
+}
+
+pub spec fn Timers.is_within(self, key: K, age: Duration, now: MonotonicTime) -> Bool {
+  @get(key) is some(time) and now - time <= age
+}
+
+// Returns the keys that have timers, earliest first.
+pub fn Timers.keys(self) -> List<K> {
+  claim result.size == @size()
+  claim every key: K { result.has(key) == (@get(key) is not none) }
+  claim every i in 0..result.size {
+    every j in 0..i { result[i] != result[j] }
+  }
+
+  proof @queue.size_counts_entries()
+  @queue.values()
 }
 
 pub data Timer<K> { key: K, time: MonotonicTime }

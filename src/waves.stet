@@ -10,6 +10,7 @@
 
 import ./open_waves { OpenWaves, WaveNumber }
 import ./policy { Policy }
+import ./timers { Timers }
 
 pub type Verdict<K> =
   | alone                       // The change is in no wave, though it may yet help to begin one.
@@ -23,20 +24,17 @@ pub fn Verdict.wave(self) -> WaveNumber? {
   }
 }
 
-data Suspect<K> { key: K, changed_at: MonotonicTime }
-
 // Watches the changes to one state among the keys of one parent.
 pub type Waves<K: Key + Copy + Owned> {
-  // The keys whose latest change is in no wave. There are always fewer than `quorum`.
-  suspects: List<Suspect<K>>,
+  // The keys whose latest change is in no wave, and when that was. There are always fewer than
+  // `quorum`, but that may be very many.
+  suspects: Timers<K>,
   open: OpenWaves,
 }
 
-pub fn Waves.new() -> Waves<K> { Waves { suspects: [], open: OpenWaves.new() } }
+pub fn Waves.new() -> Waves<K> { Waves { suspects: Timers.new(), open: OpenWaves.new() } }
 
-pub spec fn Waves.is_suspect(self, key: K) -> Bool {
-  any suspect in @suspects { suspect.key == key }
-}
+pub spec fn Waves.is_suspect(self, key: K) -> Bool { @suspects.get(key) is not none }
 
 pub spec fn Waves.has(self, wave: WaveNumber) -> Bool { @open.last_joined_at(wave) is not none }
 
@@ -44,9 +42,9 @@ spec fn Waves.is_open(self, wave: WaveNumber, now: MonotonicTime, policy: Policy
   @open.is_open(wave, now, policy.window)
 }
 
-// The other keys that changed within the window, and are in no wave.
-spec fn Waves.recent(self, key: K, now: MonotonicTime, policy: Policy) -> [Suspect<K>] {
-  @suspects.filter(suspect => suspect.key != key and now - suspect.changed_at <= policy.window)
+// Whether a key changed within the window, and is in no wave.
+spec fn Waves.is_recent(self, key: K, now: MonotonicTime, policy: Policy) -> Bool {
+  @suspects.is_within(key, policy.window, now)
 }
 
 // `last_wave` is the last one that the key was in, and `new_wave` is the number for one that
@@ -59,7 +57,6 @@ pub fn Waves.observe(
   now: MonotonicTime,
   policy: Policy,
 ) -> Verdict<K> {
-  spec recent = (old self).recent(key, now, policy)
   spec can_join = any wave: WaveNumber {
     wave > last_wave and (old self).is_open(wave, now, policy)
   }
@@ -69,15 +66,23 @@ pub fn Waves.observe(
     :joined(wave) => wave > last_wave
       and (old self).is_open(wave, now, policy)
       and (every older in last_wave + 1..wave { not (old self).is_open(older, now, policy) })
-      and @suspects == recent
-    :alone => not can_join
-      and recent.size + 1 < policy.quorum
-      and @suspects == recent + [Suspect { key, changed_at: now }]
+    :alone => not can_join and @suspects.size() < policy.quorum
     :began(wave, siblings) => not can_join
       and wave == new_wave
-      and recent.size + 1 >= policy.quorum
-      and siblings == recent.map(suspect => suspect.key)
-      and @suspects.is_empty()
+      and siblings.size + 1 >= policy.quorum
+      and (every i in 0..siblings.size {
+        every j in 0..i { siblings[i] != siblings[j] }
+      })
+      and every other: K {
+        siblings.has(other) == (other != key and (old self).is_recent(other, now, policy))
+      }
+  }
+
+  // A change is suspected until it's in a wave, or the window has passed.
+  claim @suspects.get(key) == if result is :alone { some(now) } else { none }
+  claim every other: K {
+    stays = (old self).is_recent(other, now, policy) and result is not :began(_, _)
+    other == key or @suspects.get(other) == if stays { (old @suspects).get(other) } else { none }
   }
 
   // Only time closes a wave.
@@ -100,20 +105,21 @@ pub fn Waves.observe(
     every sibling in siblings { sibling != key and (old self).is_suspect(sibling) }
   }
 
-  @suspects.retain(suspect => suspect.key != key and now - suspect.changed_at <= policy.window)
+  @suspects.cancel(key)
+  @suspects.cancel_older_than(policy.window, now)
   @open.close_idle(now, policy.window)
   if @open.first_after(last_wave) is some(wave) {
     @open.keep_open(wave, now)
     return :joined(wave)
   }
 
-  if @suspects.size + 1 < policy.quorum {
-    @suspects.push(Suspect { key, changed_at: now })
+  if @suspects.size() + 1 < policy.quorum {
+    @suspects.set(key, now)
     return :alone
   }
 
-  others = @suspects.map(suspect => suspect.key)
-  @suspects.clear()
+  others = @suspects.keys()
+  @suspects = Timers.new()
   @open.keep_open(new_wave, now)
   :began(new_wave, others)
 }
@@ -124,5 +130,5 @@ pub fn Waves.remove(edit self, key: K) {
     if @is_suspect(other) { other != key and (old self).is_suspect(other) }
   }
 
-  @suspects.retain(suspect => suspect.key != key)
+  @suspects.cancel(key)
 }
