@@ -50,13 +50,16 @@ pub fn OpenWaves.close_idle(edit self, now: MonotonicTime, window: Duration) {
       == if (old self).is_open(wave, now, window) { (old self).last_joined_at(wave) } else { none }
   }
 
-  while @last_joins.first() is some(timer) and now - timer.time > window {
-    decreases @last_joins.size()
+  count = @last_joins.size()
+  for done in 0..count {
+    invariant @last_joins.size() <= count - done
     invariant every wave: WaveNumber {
       @last_joined_at(wave) == (old self).last_joined_at(wave)
         or (@last_joined_at(wave) is none and not (old self).is_open(wave, now, window))
     }
 
+    timer = @last_joins.first() else return
+    if now - timer.time <= window { return }
     @last_joins.cancel(timer.key)
     _ = @numbers.remove(timer.key)
   }

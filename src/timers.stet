@@ -24,7 +24,13 @@ pub fn Timers.new() -> Timers<K> {
 
 pub fn Timers.get(self, key: K) -> MonotonicTime? { (try @slots.get(key)).0 }
 
-pub fn Timers.size(self) -> Size { @slots.size }
+pub fn Timers.size(self) -> Size {
+  claim every key: K {
+    if @get(key) is not none { result > 0 }
+  }
+
+  @slots.size
+}
 
 // Sets a key's timer, in place of any that it had.
 pub fn Timers.set(edit self, key: K, time: MonotonicTime) {
@@ -56,13 +62,17 @@ pub fn Timers.cancel_older_than(edit self, age: Duration, now: MonotonicTime) {
     @get(key) == if (old self).is_within(key, age, now) { (old self).get(key) } else { none }
   }
 
-  while @first() is some(timer) and now - timer.time > age {
-    decreases @size()
+  // `stet add` would warn importers that a `while` may not end, though it's proved to.
+  count = @size()
+  for done in 0..count {
+    invariant @size() <= count - done
     invariant every key: K {
       @get(key) == (old self).get(key)
         or (@get(key) is none and not (old self).is_within(key, age, now))
     }
 
+    timer = @first() else return
+    if now - timer.time <= age { return }
     @cancel(timer.key)
   }
 }
