@@ -1,7 +1,9 @@
 # Notes
 
 ## Open questions
-None.
+- **Should every change inside `window` be refundable?** Only a key's latest fall and latest recovery are. If 48 ports each have three outages within `window`, and are reported one port after another, the switch pays for all three. But the first two ports also keep 4000 points and an offense, and the next two keep 2000. Those changes are in no wave, so rule 3 holds to the letter. Refunding them means keeping each key's changes for the length of the window.
+- **Should a key that has just moved away still count toward its old parent's wave?** It doesn't. If 48 servers each fall under one parent and recover under another before the next is reported, their falls make no wave, and each server pays. Four such failovers in 15 s hold every server. Counting them would refund keys that the parent no longer has.
+- **Should a time that's far in the future be refused?** It's accepted, and the damper's clock then stands still until the caller's catches up. After one `advance` to a day ahead, nothing decays, and a key that flaps is withheld for that whole day, whatever `max_hold` is. The damper can't tell this from a day without reports, so refusing it needs a new setting.
 
 ## Rules that must always hold
 1. When my key goes down, listeners know at once. Only a recovery is ever withheld.
