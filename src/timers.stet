@@ -89,7 +89,6 @@ pub fn Timers.keys(self) -> List<K> {
     every j in 0..i { result[i] != result[j] }
   }
 
-  proof @queue.size_counts_entries()
   @queue.values()
 }
 
