@@ -200,6 +200,24 @@ fn random_step(edit rng: random.Rng) -> Step {
   }
 }
 
+// Here a few keys change many times in each window, so that waves reach far back.
+test "busy histories keep the rules and agree with the model" {
+  var run = Run.new(each(policies)), rng = random.new(each(0..4))
+  for _ in 0..60 {
+    key = rng.below(4)
+    for _ in 0..rng.below(7) {
+      run.step(:flip(key))
+      if rng.below(8) == 0 { run.step(:pass(1)) }
+    }
+
+    // A key that recovers under another parent makes more waves of falls than of recoveries.
+    if rng.below(4) == 0 {
+      run.step(:report(key, 1, :up))
+      run.step(:report(key, 0, :down))
+    }
+  }
+}
+
 // Generated lists are seldom long enough for a key to offend again and be forgiven.
 test "long histories keep the rules and agree with the model" {
   var run = Run.new(each(policies)), rng = random.new(each(0..6))

@@ -90,12 +90,13 @@ fn Model.blame(edit self, key: Int, parent: Int?, state: State) {
 
   var together = List<Int>()
   for sibling, _ in @keys {
-    index =
-      @events.find_last_where(event => event.key == sibling and event.state == state) else continue
-    event = @events[index]
-    if event.parent == parent and event.time >= since and event.wave is none {
-      together.push(index)
-    }
+    latest = @events.find_last_where(event => {
+      (event.key, event.parent, event.state) == (sibling, parent, state)
+        and event.time >= since
+        and event.wave is none
+    })
+
+    if latest is some(index) { together.push(index) }
   }
 
   if together.size < @policy.quorum { return }

@@ -48,6 +48,11 @@ fn Ledger.report(edit self, key: Int, parent: Int?, state: State) {
 fn Ledger.change_count(self, key: Int, state: State) -> Int { @changes.get((key, state)) else 0 }
 fn Ledger.wave_count(self, state: State) -> Int { @waves.get(state) else 0 }
 
+// How many of a key's changes are more than the parents have paid for.
+fn Ledger.beyond_waves(self, key: Int) -> Int {
+  State.all.sum(state => max(@change_count(key, state) - @wave_count(state), 0))
+}
+
 test "a key gets at most one free change for each that a parent pays for" (
   quorum: Quorum,
   reports: List<(SmallKey, SmallParent?, State, Gap)>,
@@ -58,12 +63,11 @@ test "a key gets at most one free change for each that a parent pays for" (
   for (key, parent, state, gap) in reports + reports + reports {
     ledger.clock += gap * 1s
     ledger.report(key, parent, state)
-    unpaid = State.all.sum(to => max(ledger.change_count(key, to) - ledger.wave_count(to), 0))
-    expect charges(ledger.damper.status(key)?.penalty) >= unpaid
+    expect charges(ledger.damper.status(key)?.penalty) >= ledger.beyond_waves(key)
   }
 }
 
-test "in one window, a parent pays for no more changes than a quorum of its keys have each made" (
+test "in one window, a parent pays for what a quorum have each done, and a key for the rest" (
   quorum: Quorum,
   turns: List<SmallKey>,
 ) {
@@ -73,7 +77,11 @@ test "in one window, a parent pays for no more changes than a quorum of its keys
     ledger.report(key, 0, if ledger.damper.status(key)?.reported == :up { :down } else { :up })
     for state in State.all {
       counts = List.filled_by(key_count, sibling => ledger.change_count(sibling, state))
-      expect ledger.wave_count(state) <= counts.sorted()[key_count - quorum]
+      expect ledger.wave_count(state) == counts.sorted()[key_count - quorum]
+    }
+
+    for sibling in 0..key_count {
+      expect charges(ledger.damper.status(sibling)?.penalty) == ledger.beyond_waves(sibling)
     }
   }
 }
