@@ -1,17 +1,17 @@
 # Notes
 
 ## Open questions
-- **Should every change inside `window` be refundable?** Only a key's latest fall and latest recovery are. If 48 ports each have three outages within `window`, and are reported one port after another, the switch pays for all three. But the first two ports also keep 4000 points and an offense, and the next two keep 2000. Those changes are in no wave, so rule 3 holds to the letter. Refunding them means keeping each key's changes for the length of the window.
 - **Should a key that has just moved away still count toward its old parent's wave?** It doesn't. If 48 servers each fall under one parent and recover under another before the next is reported, their falls make no wave, and each server pays. Four such failovers in 15 s hold every server. Counting them would refund keys that the parent no longer has.
 - **Should a time that's far in the future be refused?** It's accepted, and the damper's clock then stands still until the caller's catches up. After one `advance` to a day ahead, nothing decays, and a key that flaps is withheld for that whole day, whatever `max_hold` is. The damper can't tell this from a day without reports, so refusing it needs a new setting.
 
 ## Rules that must always hold
 1. When my key goes down, listeners know at once. Only a recovery is ever withheld.
 2. A key that stays quiet is released within the maximum holding time, in its latest state.
-3. A change that's charged to a parent is never also charged to its child.
+3. A change that's charged to a parent is never also charged to its child, however many changes that child has made inside the window.
 4. What I'm given to publish is true and is news: it's the key's latest state, and not what I last published for it.
 5. If I sleep until the next release time, I miss no release, and I don't wake for nothing.
 6. While a key or its parent hasn't cooled after going over the limit, the key's recovery is published only once it has been quiet for the maximum holding time.
+7. If a parent's keys stay with it, and all of their changes come inside one window, the order of the reports doesn't change who pays. The parent pays for as many falls as `quorum` of its keys have each had, and each key pays only for its falls beyond that number. The same goes for recoveries.
 
 ## Other rules
 - A key's first report is published at once and costs nothing, even under a parent that's over the limit.
@@ -26,7 +26,9 @@
 - A hold counts as an offense even if the key stays down all through it. Parents learn and are forgiven as keys are.
 - A wave begins when `quorum` different keys of one parent change to the same state within `window`. The parent pays one penalty for it, however many keys are in it.
 - A parent has a penalty but no state, and withholds only its own keys. A switch can also be reported as a key, under its rack, and then has a separate penalty in each role.
-- The first keys of a wave are charged until the quorum is reached, and then refunded, along with any hold or offense that the charge caused. Only a key's latest fall and latest recovery can be refunded.
+- Each change that's charged to its key counts toward a wave until `window` has passed, the last instant included, even if the key has changed again since.
+- A wave that begins takes one change from each of its keys: the latest to that state which is inside `window` and in no wave. The key's other changes go on counting toward further waves.
+- The first keys of a wave are charged until the quorum is reached, and then refunded. That leaves a key as if the change had cost nothing, in its points, holds and offenses. Its other charges keep their own times, and its quiet time doesn't change.
 - A recovery that has been published is never taken back, even if it turns out to be in the wave that takes the parent over the limit.
 - A wave stays open while each new key joins within `window` of the last, even if later waves have begun.
 - A change joins the oldest open wave that began after the last one that its key was in, under any parent. So a key joins each wave only once, even if it moves, and its further changes are its own unless they make a new wave.

@@ -67,17 +67,18 @@ These are proved for Text keys and parents, and for every policy that `Damper.ne
 - **Recoveries.** A recovery is published once neither the key nor its parent is holding, or once the key has been quiet for `max_hold`. That's at the first `report` or `advance` when either is true, and never sooner.
 - **Waking.** `next_release` is the earliest time that a withheld key is due, and the one in an `Update` is in the future. An `advance` at that time or later releases a key, and an earlier one releases none. Forgetting a key changes no other key's time.
 - **Holds.** A charge adds `penalty` to the points that are shown. It begins a hold, and counts an offense, just when it leaves them above `limit` and there was no hold already. The exception is the clock's last instant, when nothing is held. A hold's end is worked out from the points and the learned half-life, with no cutoff. That the points are at `release_level` by then is only tested.
-- **One payer.** A report changes what `status` shows of its key's penalty, or what `parent_penalty` shows for its parent, but never both, and by one charge at most. Each change is charged to its key or is in its parent's wave. When a wave begins, the parent pays once, and each sibling in it is left as if its change had cost nothing. No key is in a wave twice, even if it moves. Nothing else charges or refunds anyone. That waves are found when they should be is only tested, so a damper that never blamed a parent would meet these claims.
+- **One payer.** A report changes what `status` shows of its key's penalty, or what `parent_penalty` shows for its parent, but never both, and by one charge at most. Each change is charged to its key or is in its parent's wave. When a wave begins, the parent pays once, and each sibling in it is refunded. No key is in a wave twice, even if it moves. Nothing else charges or refunds anyone. That waves are found when they should be is only tested, so a damper that never blamed a parent would meet these claims.
+- **Refunds.** Each sibling that's refunded had a charge inside `window`, and loses just that one, however many it has had since. Its points, hold and offenses are then exactly what its other charges come to, each at its own time.
 - **No crash.** Every call ends, and none panics, unless memory runs out or a count reaches its limit. The limits are set at 2^48 keys, and 2^63 timers or waves in one damper's life, but no claim says how high they are.
 
-`stet add` still mentions 8 calls of `panic`. One of the package's seven is for those counts. The other six check its own bookkeeping at run time, and are proved never to fire.
+`stet add` still mentions 9 calls of `panic`. One of the package's eight is for those counts. The other seven check its own bookkeeping at run time, and are proved never to fire.
 
 ## What's only tested
 
 - Decay, and when offenses are forgiven. The proofs compare the points before and after a charge, and take the decay up to then as the code gives it.
 - That a hold ends in the microsecond when the points reach `release_level`, and that nothing is shown above `limit` without a hold. The prover can't follow `exp2` and `log2`.
-- That waves are found as NOTES.md says over a whole history, as keys move and are forgotten. One step of that, for one parent and one state, is proved.
+- That waves are found as NOTES.md says over a whole history, as keys move and are forgotten. That includes a key's earlier changes counting toward further waves, and the order of reports not changing who pays. One step of it, for one parent and one state, is proved.
 - That keys are released earliest first.
 - Speed. test/load.stet runs a parent with 100,000 keys, and test/scaling.stet tries high quorums and long windows.
 
-Generated histories are compared with a slow model that keeps one payer for each change, and their holds are also checked against the points that are shown. Others just count changes and charges, to check that every change is paid for and that no parent pays too often. There are also tests of extreme policies and times. slow/import.sh, which the gate doesn't run, adds the package to a new program with its own key types, and releases that.
+Generated histories are compared with a slow model that keeps one payer for each change, and their holds are also checked against the points that are shown. Others just count changes and charges, to check that every change is paid for, and that inside one window each key and its parent pay for exactly their share. There are also tests of extreme policies and times. slow/import.sh, which the gate doesn't run, adds the package to a new program with its own key types, and releases that.

@@ -20,6 +20,7 @@ import ./src/parents { Parents }
 import ./src/policy as policies
 import ./src/room { out_of_room }
 import ./src/schedule { Place, Schedule, Wait }
+import ./src/timers { Timer }
 import ./src/waves { Verdict }
 
 pub type Penalty = accounts.Penalty
@@ -62,7 +63,17 @@ pub type Damper<K: Key + Copy + Owned, P: Key + Copy + Owned> {
     @schedule.place(key)
       == if @keys.get(key) is some(entry) { place_for(entry, @parents, @policy) } else { none }
   }
-  claim every _, entry in @keys { entry.changed_at <= @now }
+  claim every _, entry in @keys { entry.changed_at <= @now and entry.is_valid(@policy) }
+
+  // A change that counts toward a wave is the one that its key would be refunded for.
+  claim every key, entry in @keys {
+    every state: State {
+      if @parents.suspected_at(entry.parent, state, key) is some(time)
+          and @now - time <= @policy.window {
+        entry.refund_time(state) == time
+      }
+    }
+  }
   claim every _, entry in @keys {
     max(entry.last_wave(:down), entry.last_wave(:up)) <= @parents.newest_wave
   }
@@ -183,7 +194,7 @@ pub fn Damper.status(self, key: K) -> Status? {
   Status {
     reported: entry.phase.reported,
     published: entry.phase.published,
-    penalty: entry.account(@policy).penalty_at(@now, @policy),
+    penalty: entry.account().penalty_at(@now, @policy),
     release_at: if entry.phase == :withheld {
       wait_for(entry, @parents, @policy).ends_at()
     } else {
@@ -273,8 +284,7 @@ fn Damper.flip(edit self, key: K, state: State) {
 
   claim @charges_change(old self, key, @parent(key), state) and @remembers_waves(old self)
 
-  verdict = @judge(key, state)
-  @turn(key, verdict.wave())
+  verdict = @turn(key, state)
   if verdict is :began(wave, siblings) { @refund(siblings, state, wave) }
 
   prove if verdict is :began(_, _) and @parent(key) is some(name) {
@@ -282,66 +292,80 @@ fn Damper.flip(edit self, key: K, state: State) {
   }
 }
 
-fn Damper.judge(edit self, key: K, state: State) -> Verdict<K> {
-  proved require @keys.has(key)
-
-  claim never panics except [out_of_room]
-
-  entry = known(@keys, key)
-  parent = entry.parent
-  verdict = @parents.judge(key, parent, state, entry.last_wave(state), @now, @policy)
-  if verdict is :began(_, _) { @schedule.hold_parent(parent, @parents.cools_at(parent)) }
-  verdict
-}
-
 // Turns a key to its other state, and charges it unless the change is in a wave.
-fn Damper.turn(edit self, key: K, wave: WaveNumber?) {
-  proved require @keys.has(key) and (wave else 0) <= @parents.newest_wave
+fn Damper.turn(edit self, key: K, state: State) -> Verdict<K> {
+  proved require @keys.has(key) and @keys[key].phase.reported != state
 
   claim never panics except [out_of_room]
   claim @keys.has(key) and @quiet_since(key) == @now and @parent(key) == (old self).parent(key)
-  claim @keys[key].phase == if (old self).reported(key) == :down { :withheld } else { :down }
-  claim identical(@account(key), (old self).account(key).charged_if(wave is none, @now, @policy))
-  claim every state: State {
-    last = (old self).last_wave(key, state)
-    @last_wave(key, state) == if @reported(key) == state { wave else last } else { last }
+  claim @keys[key].phase == if state == :up { :withheld } else { :down }
+  claim identical(
+    @account(key),
+    (old self).account(key).charged_if(result is :alone, @now, @policy),
+  )
+  claim every to: State {
+    last = (old self).last_wave(key, to)
+    @last_wave(key, to) == if to == state { result.wave() else last } else { last }
   }
 
   claim @keeps_other_keys(old self, key)
+  claim if result is :began(_, siblings) {
+    not siblings.has(key) and @can_refund_each(siblings, state)
+  }
+
+  claim if result is :began(wave, _) {
+    wave == @parents.newest_wave
+      and wave > (old @parents).newest_wave
+      and @parent(key) is some(name)
+      and identical(@parent_account(name), (old self).parent_account(name).charged(@now, @policy))
+      and @keeps_parent_accounts(old self, but: name)
+  }
 
   edit entry = known(edit @keys, key)
-  entry.flip(wave, @now, @policy)
+  verdict = @parents.judge(key, entry.parent, state, entry.last_wave(state), @now, @policy)
+  if verdict is :began(_, _) {
+    @schedule.hold_parent(entry.parent, @parents.cools_at(entry.parent))
+  }
+
+  entry.flip(verdict.wave(), @now, @policy)
   reschedule(edit @schedule, key, entry, @parents, @policy)
+  verdict
 }
 
 fn Damper.refund(edit self, siblings: [K], state: State, wave: WaveNumber) {
-  proved require wave <= @parents.newest_wave and every sibling in siblings { @keys.has(sibling) }
+  proved require wave <= @parents.newest_wave and @can_refund_each(siblings, state)
 
   claim never panics except [out_of_room]
   claim @refunded(old self, siblings, state, wave)
 
   for index, sibling in siblings {
     invariant @refunded(old self, siblings[..index], state, wave)
+    invariant every later in index..siblings.size { @can_refund(siblings[later], state) }
 
     @refund_key(sibling, state, wave)
   }
 }
 
+// Refunds a key's latest change that's in no wave, and has the one before it count in its place.
 fn Damper.refund_key(edit self, key: K, state: State, wave: WaveNumber) {
-  proved require @keys.has(key) and wave <= @parents.newest_wave
+  proved require @can_refund(key, state) and wave <= @parents.newest_wave
 
   claim never panics except [out_of_room]
   claim @standing(key) == (old self).standing(key) and @parent(key) == (old self).parent(key)
   claim identical(@account(key), (old self).account_without(key, state))
-  claim identical(@account_without(key, state), (old self).account_without(key, state))
   claim every to: State {
     @last_wave(key, to) == if to == state { wave } else { (old self).last_wave(key, to) }
   }
 
-  claim @keeps_other_keys(old self, key)
+  claim @keeps_other_keys(old self, key) and @keeps_parents(old self)
+  claim @parents.adds_no_suspect(old @parents, but: (key, state))
 
   edit entry = known(edit @keys, key)
-  entry.enter_wave(state, wave)
+  if not entry.refund(state, wave, @policy) {
+    panic("a key that counts toward a wave has a charge")
+  }
+
+  if entry.next_refund(state) is some(time) { @parents.suspect(key, entry.parent, state, time) }
   reschedule(edit @schedule, key, entry, @parents, @policy)
 }
 
@@ -383,7 +407,7 @@ fn wait_for<K: Key + Copy + Owned, P: Key + Copy + Owned>(
   proved require if entry.parent is some(name) { parents.account(name) is not none }
 
   Wait {
-    key_cools_at: max(entry.account(policy).held_until, entry.changed_at),
+    key_cools_at: max(entry.account().held_until, entry.changed_at),
     parent_cools_at: parents.cools_at(entry.parent),
     deadline: entry.changed_at + policy.max_hold,
   }
@@ -404,7 +428,7 @@ fn Damper.release_due(edit self) -> List<Change<K>> {
   }
 
   var changes = List<Change<K>>()
-  while @schedule.first() is some(timer) and timer.time <= @now {
+  while @first_release() is some(timer) and timer.time <= @now {
     decreases @schedule.size()
     invariant every key: K { @reported(key) == (old self).reported(key) }
     invariant every change in changes { change.state == :up }
@@ -427,6 +451,13 @@ fn Damper.release_due(edit self) -> List<Change<K>> {
   }
 
   changes
+}
+
+// Inside the loop of `release_due`, the prover can't see that this call doesn't panic.
+fn Damper.first_release(self) -> Timer<K>? {
+  claim never panics
+
+  @schedule.first()
 }
 
 fn Damper.release(edit self, key: K) {
@@ -459,8 +490,12 @@ fn Damper.move(edit self, key: K, parent: P?) {
   leave(edit @parents, key, former)
   @schedule.remove(key, former)
   edit entry = known(edit @keys, key)
-  entry.parent = parent
+  entry.move(parent)
+  prove if parent is some(name) { not @parents.has(name, key) }
   @parents.join(key, parent)
+  prove every state: State { @parents.suspected_at(parent, state, key) is none }
+  prove @parents.adds_no_suspect(old @parents, but: none)
+  prove if parent is some(name) { @parents.account(name) is not none }
   prove every other: K {
     if @schedule.place(other) is some(place) {
       @parents.held_until(place.parent) == (old @parents).held_until(place.parent)

@@ -1,6 +1,7 @@
 // What a damper knows about one key.
 
 import ./account { Account }
+import ./charges { Charges, account_for, without_last }
 import ./open_waves { WaveNumber }
 import ./policy { Policy }
 
@@ -14,16 +15,15 @@ pub table Phase | reported: State | published: State {
 }
 
 pub type Entry<P: Owned> {
-  pub parent: P?,
+  pub readonly parent: P?,
   pub readonly phase: Phase,
   pub readonly changed_at: MonotonicTime,
+  charges: Charges = Charges.new(),
 
-  // The first keys of a wave are charged before anyone can tell that it's a wave. So the charges
-  // for the latest fall and the latest recovery are kept apart, as their times, where they can be
-  // refunded along with any hold or offense that they caused. Earlier charges are settled.
-  fall_charge: MonotonicTime? = none,
-  recovery_charge: MonotonicTime? = none,
-  pub readonly settled: Account = Account.new(),
+  // The first keys of a wave are charged before anyone can tell that it's a wave. So these are the
+  // times of the falls and the recoveries that a wave may yet take, oldest first.
+  falls: Deque<MonotonicTime> = Deque(),
+  recoveries: Deque<MonotonicTime> = Deque(),
 
   // The last wave of falls and of recoveries that the key was in, under any parent.
   fall_wave: WaveNumber = 0,
@@ -32,31 +32,22 @@ pub type Entry<P: Owned> {
 
 // A key begins in the state of its first report, which is published and isn't charged.
 pub fn Entry.new(take parent: P?, state: State, now: MonotonicTime) -> Entry<P> {
+  claim every policy: Policy { result.is_valid(policy) }
+
   Entry { parent, phase: if state == :up { :up } else { :down }, changed_at: now }
 }
+
+pub fn Entry.account(self) -> Account { @charges.account }
 
 pub fn Entry.last_wave(self, state: State) -> WaveNumber {
   if state == :down { @fall_wave } else { @recovery_wave }
 }
 
-// Whether the key is charged for its latest change to this state.
-pub spec fn Entry.is_charged_for(self, state: State) -> Bool {
-  (if state == :down { @fall_charge } else { @recovery_charge }) is not none
-}
+// When the key made the change that the next wave would take, if its window hasn't passed by then.
+pub fn Entry.next_refund(self, state: State) -> MonotonicTime? {
+  claim result == @refund_time(state)
 
-// The same as `account`, for proofs that have no need to look into the arithmetic.
-pub spec fn Entry.owed(self, policy: Policy) -> Account {
-  opaque
-
-  @account(policy)
-}
-
-// What the key would be charged with if its latest change to this state had cost it nothing.
-pub spec fn Entry.account_without(self, state: State, policy: Policy) -> Account {
-  opaque
-
-  other = if state == :down { @recovery_charge } else { @fall_charge }
-  if other is some(time) { @settled.charged(time, policy) } else { @settled }
+  @refundable(state).last()
 }
 
 // Records a change to the other state, which is charged unless it's in a wave. A recovery is
@@ -64,73 +55,177 @@ pub spec fn Entry.account_without(self, state: State, policy: Policy) -> Account
 pub fn Entry.flip(edit self, wave: WaveNumber?, now: MonotonicTime, policy: Policy) {
   spec is_charged = wave is none
 
-  // A charge that was waived or refunded doesn't come back when its turn comes to be settled.
-  claim (old self).is_charged_for(@phase.reported) or identical(@settled, old @settled)
-  claim @is_charged_for(@phase.reported) == is_charged
-  claim @is_charged_for((old @phase).reported) == (old self).is_charged_for((old @phase).reported)
+  claim if (old self).is_valid(policy) and old @changed_at <= now { @is_valid(policy) }
+  claim identical(@account(), (old self).account().charged_if(is_charged, now, policy))
+  claim @charges.times == if is_charged { old @charges.times + [now] } else { old @charges.times }
 
-  // The change adds one charge or none, and a refund would take back just that.
-  claim identical(@owed(policy), (old self).owed(policy).charged_if(is_charged, now, policy))
-  claim identical(@account_without(@phase.reported, policy), (old self).owed(policy))
+  claim @changed_at == now and @phase == if old @phase == :down { :withheld } else { :down }
+  claim every state: State {
+    last = (old self).last_wave(state)
+    @last_wave(state) == if state == @phase.reported { wave else last } else { last }
+  }
 
-  // A refund of the change before it would leave this one's charge in place.
-  spec earlier = (old @phase).reported
-  claim identical(
-    @account_without(earlier, policy),
-    (old self).account_without(earlier, policy).charged_if(is_charged, now, policy),
-  )
+  // A charge can be refunded until its window has passed, whatever the key does after it.
+  claim if @parent is not none and is_charged { @refund_time(@phase.reported) == now }
+  claim every state: State {
+    if @parent is not none and not (is_charged and state == @phase.reported) {
+      if (old self).refund_time(state) is some(time) and now - time <= policy.window {
+        @refund_time(state) == time
+      }
+    }
+  }
 
-  edit charge = if @phase == :down { @recovery_charge } else { @fall_charge }
-  if charge is some(time) { @settled.charge(time, policy) }
-  charge = now
   @phase = if @phase == :down { :withheld } else { :down }
   @changed_at = now
-  if wave is some(number) { @enter_wave(@phase.reported, number) }
+  match wave {
+    some(number) => @enter_wave(@phase.reported, number)
+    none => @charge(@phase.reported, now, policy)
+  }
 }
 
 pub inline fn Entry.release(edit self) {
-  claim every policy: Policy { identical(@owed(policy), (old self).owed(policy)) }
+  claim every policy: Policy {
+    if (old self).is_valid(policy) { @is_valid(policy) }
+  }
+
+  claim every state: State { @refund_time(state) == (old self).refund_time(state) }
 
   if @phase != :withheld { panic("only a withheld key is in the schedule") }
   @phase = :up
 }
 
-// Puts the key's latest change to this state in a wave, and takes back the charge for it.
-pub fn Entry.enter_wave(edit self, state: State, wave: WaveNumber) {
+// Puts the change that `next_refund` names in a wave, and takes back the charge for it. Returns
+// false if there's no such charge.
+pub fn Entry.refund(edit self, state: State, wave: WaveNumber, policy: Policy) -> Bool {
+  claim if (old self).is_valid(policy)
+      and (old self).refund_time(state) is some(time)
+      and @changed_at - time <= policy.window {
+    result
+      and @is_valid(policy)
+      and identical(@account(), (old self).account_without(state, policy))
+  }
+
+  // The key's other changes can still be refunded.
+  claim every to: State {
+    before = (old self).refundable(to).items()
+    if result {
+      @refundable(to).items() == if to == state { before[..before.size - 1] } else { before }
+    }
+  }
+
+  claim every to: State {
+    to == state or @refund_time(to) == (old self).refund_time(to)
+  }
+
+  claim every to: State {
+    @last_wave(to) == if result and to == state { wave } else { (old self).last_wave(to) }
+  }
+
+  time = @refundable(state).pop_back() else return false
+  if not @charges.refund(time, policy) { return false }
+  @enter_wave(state, wave)
+  true
+}
+
+// The key keeps its charges, and no wave can take them after this.
+pub fn Entry.move(edit self, take parent: P?) {
   claim every policy: Policy {
-    identical(@owed(policy), (old self).account_without(state, policy))
-      and identical(@account_without(state, policy), (old self).account_without(state, policy))
+    if (old self).is_valid(policy) { @is_valid(policy) }
   }
 
-  match state {
-    :down => {
-      @fall_charge = none
-      @fall_wave = wave
+  claim identical(@parent, old parent) and identical(@account(), (old self).account())
+  claim every state: State { @refund_time(state) is none }
+
+  @parent = parent
+  @settle_all()
+}
+
+fn Entry.charge(edit self, state: State, now: MonotonicTime, policy: Policy) {
+  claim every to: State {
+    every time: MonotonicTime {
+      if @parent is not none and now - time <= policy.window {
+        @refundable_count(to, time)
+          == (old self).refundable_count(to, time) + Int(to == state and time == now)
+      }
     }
-    :up => {
-      @recovery_charge = none
-      @recovery_wave = wave
+  }
+
+  drop_older_than(edit @falls, policy.window, now)
+  drop_older_than(edit @recoveries, policy.window, now)
+  @charges.settle_older_than(policy.window, now)
+  @charges.add(now, policy)
+  @refundable(state).push_back(now)
+  if @parent is none { @settle_all() }
+}
+
+fn Entry.enter_wave(edit self, state: State, wave: WaveNumber) {
+  if state == :down { @fall_wave = wave } else { @recovery_wave = wave }
+}
+
+fn Entry.settle_all(edit self) {
+  @falls.clear()
+  @recoveries.clear()
+  @charges.settle_all()
+}
+
+fn Entry.refundable(self, state: State) -> edit Deque<MonotonicTime> {
+  if state == :down { @falls } else { @recoveries }
+}
+
+fn drop_older_than(edit times: Deque<MonotonicTime>, age: Duration, now: MonotonicTime) {
+  claim keeps_recent(times, old times, age, now)
+
+  for _ in 0..times.size {
+    invariant keeps_recent(times, old times, age, now)
+
+    oldest = times.first() else return
+    if now - oldest <= age { return }
+    times.pop_front()
+  }
+}
+
+// The claims above are written in terms of these definitions, which are never compiled.
+
+// Each change that a wave may yet take has a charge of its own that isn't settled.
+pub spec fn Entry.is_valid(self, policy: Policy) -> Bool {
+  opaque
+
+  @charges.is_valid(policy) and every time: MonotonicTime {
+    if @changed_at - time <= policy.window {
+      @refundable_count(:down, time) + @refundable_count(:up, time) <= @charges.recent_count(time)
     }
   }
 }
 
-// Everything that the key is charged with, settled or not.
-pub fn Entry.account(self, policy: Policy) -> Account {
-  claim never panics
-  claim @is_charged_for(:down) or @is_charged_for(:up) or identical(result, @settled)
+// The same as `next_refund`, for proofs that have no need to look into the queues.
+pub spec fn Entry.refund_time(self, state: State) -> MonotonicTime? {
+  opaque
 
-  oldest_first = match @phase.reported {
-    :down => [@recovery_charge, @fall_charge]
-    :up => [@fall_charge, @recovery_charge]
-  }
-
-  with_charges(@settled, oldest_first, policy)
+  @refundable(state).items().last()
 }
 
-fn with_charges(take account: Account, charges: [MonotonicTime?; 2], policy: Policy) -> Account {
-  for charge in charges {
-    if charge is some(time) { account.charge(time, policy) }
-  }
+// What the key would be charged with if the change that `next_refund` names had cost it nothing.
+pub spec fn Entry.account_without(self, state: State, policy: Policy) -> Account {
+  opaque
 
-  account
+  time = @refund_time(state) else return @account()
+  account_for(without_last(@charges.times, time), policy)
+}
+
+spec fn Entry.refundable_count(self, state: State, time: MonotonicTime) -> Int {
+  @refundable(state).items().count_of(time)
+}
+
+spec fn keeps_recent(
+  times: Deque<MonotonicTime>,
+  before: Deque<MonotonicTime>,
+  age: Duration,
+  now: MonotonicTime,
+) -> Bool {
+  (if before.last() is some(last) and now - last <= age { times.last() == last })
+    and every time: MonotonicTime {
+      if now - time <= age {
+        times.items().count_of(time) == before.items().count_of(time)
+      }
+    }
 }

@@ -55,6 +55,13 @@ pub fn Parent.judge(
   verdict
 }
 
+pub fn Parent.suspect(edit self, key: K, state: State, time: MonotonicTime) {
+  claim if (old self).is_valid() and @has(key) { @is_valid() }
+
+  edit waves = if state == :down { @falls } else { @recoveries }
+  waves.suspect(key, time)
+}
+
 pub fn Parent.add_key(edit self, key: K) {
   claim if (old self).is_valid() and not (old self).has(key) { @is_valid() }
 
@@ -69,6 +76,10 @@ pub inline fn Parent.remove_key(edit self, key: K) {
   @keys = proof_only(@keys.without(key))
   @falls.remove(key)
   @recoveries.remove(key)
+}
+
+pub spec fn Parent.suspected_at(self, state: State, key: K) -> MonotonicTime? {
+  if state == :down { @falls.suspected_at(key) } else { @recoveries.suspected_at(key) }
 }
 
 pub spec fn Parent.has_wave(self, state: State, wave: WaveNumber) -> Bool {

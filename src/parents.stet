@@ -55,6 +55,10 @@ pub fn Parents.join(edit self, key: K, parent: P?) {
   }
 
   claim every name: P { @keeps_waves(old self, name) }
+  claim @adds_no_suspect(old self, but: none)
+  claim if (old self).is_valid() and parent is some(name) and not (old self).has(name, key) {
+    every state: State { @suspected_at(parent, state, key) is none }
+  }
 
   if parent is some(name) { @by_name.get_or_insert(name, Parent.new()).add_key(key) }
 }
@@ -75,6 +79,7 @@ pub inline fn Parents.leave(edit self, key: K, parent: P?) {
   }
 
   claim every name: P { parent == name or @keeps_waves(old self, name) }
+  claim @adds_no_suspect(old self, but: none)
 
   name = parent else return
   edit former = @known(name)
@@ -100,6 +105,24 @@ pub inline fn Parents.judge(
   claim if (old self).is_valid() and result is :began(_, siblings) {
     parent is some(name) and every sibling in siblings { sibling != key and @has(name, sibling) }
   }
+
+  // A wave takes one change from each sibling, and each is inside the window.
+  claim if result is :began(_, _) {
+    every other: K { @suspected_at(parent, state, other) is none }
+  }
+
+  claim if result is :began(_, siblings) {
+    (every i in 0..siblings.size {
+      every j in 0..i { siblings[i] != siblings[j] }
+    })
+      and every sibling in siblings {
+        (old self).suspected_at(parent, state, sibling) is some(time)
+          and now - time <= policy.window
+      }
+  }
+
+  claim @adds_no_suspect(old self, but: (key, state))
+  claim if @suspected_at(parent, state, key) is some(time) { result is :alone and time == now }
 
   // A parent is charged once if a wave begins, and otherwise no parent is.
   claim every name: P {
@@ -131,6 +154,20 @@ pub inline fn Parents.judge(
   verdict = @known(name).judge(key, state, last_wave, new_wave, now, policy)
   if verdict is :began(_, _) { @newest_wave = new_wave }
   verdict
+}
+
+// Has an earlier change count toward a wave, in place of one that a wave has just taken.
+pub inline fn Parents.suspect(edit self, key: K, parent: P?, state: State, time: MonotonicTime) {
+  claim if (old self).fits(key, parent) { @is_valid() }
+  claim every name: P {
+    identical(@account(name), (old self).account(name))
+      and every other: K { @has(name, other) == (old self).has(name, other) }
+  }
+
+  claim @adds_no_suspect(old self, but: (key, state))
+  claim parent is none or @suspected_at(parent, state, key) == time
+
+  if parent is some(name) { @known(name).suspect(key, state, time) }
 }
 
 fn Parents.known(self, name: P) -> edit Parent<K> {
@@ -179,6 +216,27 @@ pub spec fn Parents.keeps_waves(self, before: Parents<K, P>, name: P) -> Bool {
   every state: State {
     every wave: WaveNumber {
       @has_wave(name, state, wave) == before.has_wave(name, state, wave)
+    }
+  }
+}
+
+// The time of the change by which a key counts toward a wave, if the window hasn't passed.
+pub spec fn Parents.suspected_at(self, parent: P?, state: State, key: K) -> MonotonicTime? {
+  opaque
+
+  claim parent is not none or result is none
+
+  (try @by_name.get(try parent)).suspected_at(state, key)
+}
+
+pub spec fn Parents.adds_no_suspect(self, before: Parents<K, P>, but: (K, State)?) -> Bool {
+  every parent: P? {
+    every state: State {
+      every key: K {
+        if but != (key, state) and @suspected_at(parent, state, key) is some(time) {
+          before.suspected_at(parent, state, key) == time
+        }
+      }
     }
   }
 }

@@ -45,7 +45,7 @@ pub spec fn lists_the_news<K: Key + Copy + Owned, P: Key + Copy + Owned>(
 pub spec fn Damper.may_recover(self, key: K) -> Bool {
   entry = @keys.get(key) else return false
   if entry.changed_at + @policy.max_hold <= @now { return true }
-  not entry.owed(@policy).is_held(@now)
+  not entry.account().is_held(@now)
     and if entry.parent is some(name) and @parents.account(name) is some(shared) {
       not shared.is_held(@now)
     }
@@ -73,7 +73,7 @@ pub spec fn Damper.keeps_max_hold(self, now: MonotonicTime, next_release: Monoto
 pub spec fn Damper.release_time(self, key: K) -> MonotonicTime? {
   entry = try @keys.get(key)
   if entry.phase.published == entry.phase.reported { return none }
-  cooled = max(entry.owed(@policy).held_until, @parents.held_until(entry.parent))
+  cooled = max(entry.account().held_until, @parents.held_until(entry.parent))
   min(max(cooled, entry.changed_at), entry.changed_at + @policy.max_hold)
 }
 
@@ -101,7 +101,7 @@ spec fn place_for<K: Key + Copy + Owned, P: Key + Copy + Owned>(
 ) -> Place<P>? {
   if entry.phase != :withheld { return none }
   wait = Wait {
-    key_cools_at: max(entry.owed(policy).held_until, entry.changed_at),
+    key_cools_at: max(entry.account().held_until, entry.changed_at),
     parent_cools_at: parents.held_until(entry.parent),
     deadline: entry.changed_at + policy.max_hold,
   }
@@ -178,10 +178,12 @@ spec fn Damper.begins_wave(self, before: Damper<K, P>, key: K, name: P, state: S
     and @last_wave(key, state) == wave
     and every other: K {
       is_refunded = other != key and @last_wave(other, state) == wave
-      identical(
-        @account(other),
-        if is_refunded { before.account_without(other, state) } else { before.account(other) },
-      )
+      if is_refunded {
+        before.has_recent_charge(other, state, @now)
+          and identical(@account(other), before.account_without(other, state))
+      } else {
+        identical(@account(other), before.account(other))
+      }
     }
 }
 
@@ -190,8 +192,7 @@ spec fn Damper.charges_nobody(self, before: Damper<K, P>) -> Bool {
     and @keeps_parent_accounts(before, but: none)
 }
 
-// These keys' latest changes to this state are in the wave, and cost them nothing. Nothing else has
-// changed.
+// One change by each of these keys is in the wave, and costs it nothing. Nothing else has changed.
 spec fn Damper.refunded(
   self,
   before: Damper<K, P>,
@@ -199,10 +200,10 @@ spec fn Damper.refunded(
   state: State,
   wave: WaveNumber,
 ) -> Bool {
-  every key: K {
+  @keeps_parents(before) and every key: K {
     @standing(key) == before.standing(key)
       and @parent(key) == before.parent(key)
-      and identical(@account_without(key, state), before.account_without(key, state))
+      and (siblings.has(key) or identical(@keys.get(key), before.keys.get(key)))
       and identical(
         @account(key),
         if siblings.has(key) { before.account_without(key, state) } else { before.account(key) },
@@ -211,6 +212,28 @@ spec fn Damper.refunded(
         @last_wave(key, to)
           == if to == state and siblings.has(key) { wave } else { before.last_wave(key, to) }
       }
+  }
+}
+
+// The key is charged for a change to this state that's inside the window.
+spec fn Damper.has_recent_charge(self, key: K, state: State, now: MonotonicTime) -> Bool {
+  @keys.get(key)?.refund_time(state) is some(time) and now - time <= @policy.window
+}
+
+// A wave has taken that change, so it counts toward no other.
+spec fn Damper.can_refund(self, key: K, state: State) -> Bool {
+  @has_recent_charge(key, state, @now) and @parents.suspected_at(@parent(key), state, key) is none
+}
+
+spec fn Damper.can_refund_each(self, keys: [K], state: State) -> Bool {
+  every i in 0..keys.size {
+    @can_refund(keys[i], state) and every j in 0..i { keys[i] != keys[j] }
+  }
+}
+
+spec fn Damper.keeps_parents(self, before: Damper<K, P>) -> Bool {
+  @parents.newest_wave == before.parents.newest_wave and every name: P {
+    identical(@parents.account(name), before.parents.account(name))
   }
 }
 
@@ -247,7 +270,7 @@ spec fn Damper.keeps_parent_accounts(self, before: Damper<K, P>, but: P?) -> Boo
 }
 
 // What a key or a parent is charged with, which is nothing if it's unknown.
-spec fn Damper.account(self, key: K) -> Account { @keys.get(key)?.owed(@policy) else Account.new() }
+spec fn Damper.account(self, key: K) -> Account { @keys.get(key)?.account() else Account.new() }
 
 spec fn Damper.parent_account(self, name: P) -> Account {
   @parents.account(name) else Account.new()

@@ -15,7 +15,7 @@ import ./timers { Timers }
 pub type Verdict<K> =
   | alone                       // The change is in no wave, though it may yet help to begin one.
   | joined(WaveNumber)          // The change is in a wave that had already begun.
-  | began(WaveNumber, List<K>)  // It began a wave, along with the latest changes of these keys.
+  | began(WaveNumber, List<K>)  // It began a wave, along with one change by each of these keys.
 
 pub fn Verdict.wave(self) -> WaveNumber? {
   match self {
@@ -26,8 +26,8 @@ pub fn Verdict.wave(self) -> WaveNumber? {
 
 // Watches the changes to one state among the keys of one parent.
 pub type Waves<K: Key + Copy + Owned> {
-  // The keys whose latest change is in no wave, and when that was. There are always fewer than
-  // `quorum`, but that may be very many.
+  // The keys that have a change that's in no wave, and when the latest of those was. There are
+  // always fewer than `quorum`, but that may be very many.
   suspects: Timers<K>,
   open: OpenWaves,
 }
@@ -35,6 +35,8 @@ pub type Waves<K: Key + Copy + Owned> {
 pub fn Waves.new() -> Waves<K> { Waves { suspects: Timers.new(), open: OpenWaves.new() } }
 
 pub spec fn Waves.is_suspect(self, key: K) -> Bool { @suspects.get(key) is not none }
+
+pub spec fn Waves.suspected_at(self, key: K) -> MonotonicTime? { @suspects.get(key) }
 
 pub spec fn Waves.has(self, wave: WaveNumber) -> Bool { @open.last_joined_at(wave) is not none }
 
@@ -123,6 +125,9 @@ pub fn Waves.observe(
   @open.keep_open(new_wave, now)
   :began(new_wave, others)
 }
+
+// Has a key count toward a wave until the window has passed since this time.
+pub fn Waves.suspect(edit self, key: K, time: MonotonicTime) { @suspects.set(key, time) }
 
 // Forgets a key that has left the parent.
 pub fn Waves.remove(edit self, key: K) {
