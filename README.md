@@ -43,7 +43,9 @@ That prints up, down, up and down at once, and the last up three seconds later. 
 | `published(key)`, `status(key)`, `parent_penalty(parent)` | Show what was published, and who is charged with what. |
 | `forget(key)` | Drops a key. Keys are kept until you do. |
 
-Publish every change in every `Update`, since a report on one key may release others, and reset your timer after each. Keys have to be unique across parents. The package reads no clock and keeps everything in memory. A change takes logarithmic time on average, whatever the policy.
+Publish every change in every `Update`, since a report on one key may release others, and reset your timer after each. Keys have to be unique across parents. The package reads no clock and keeps everything in memory.
+
+A change takes logarithmic time on average, whatever the policy, and a key needs memory for the most changes that it has made in one `window`. One kind of history costs more. A refund has to work through the key's charges that are later than the refunded one, and they pile up if waves keep taking its falls and not its recoveries, or the reverse. That happens when its siblings keep falling under its parent and recovering under another. The work then grows with the square of the number of such waves in one window, so 10,000 took 5 s. Charges that have the same time as the refunded one add nothing to that.
 
 | `Policy` | Default | Meaning |
 |-|-|-|
@@ -79,6 +81,6 @@ These are proved for Text keys and parents, and for every policy that `Damper.ne
 - That a hold ends in the microsecond when the points reach `release_level`, and that nothing is shown above `limit` without a hold. The prover can't follow `exp2` and `log2`.
 - That waves are found as NOTES.md says over a whole history, as keys move and are forgotten. That includes a key's earlier changes counting toward further waves, and the order of reports not changing who pays. One step of it, for one parent and one state, is proved.
 - That keys are released earliest first.
-- Speed. test/load.stet runs a parent with 100,000 keys, and test/scaling.stet tries high quorums and long windows.
+- Speed and memory. test/load.stet runs a parent with 100,000 keys, test/scaling.stet tries high quorums and long windows, and test/bursts.stet refunds 100,000 changes by one key. Another test has a key flap for three days.
 
 Generated histories are compared with a slow model that keeps one payer for each change, and their holds are also checked against the points that are shown. Others just count changes and charges, to check that every change is paid for, and that inside one window each key and its parent pay for exactly their share. There are also tests of extreme policies and times. slow/import.sh, which the gate doesn't run, adds the package to a new program with its own key types, and releases that.

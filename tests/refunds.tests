@@ -1,6 +1,7 @@
 // Ports that have several outages inside one window, under the default policy.
 
 import damper { Damper, Penalty, State }
+import sim
 import ./helpers { at }
 
 type Ports = Damper<Int, Text>
@@ -85,4 +86,22 @@ test "the outages of a port that has moved count toward no wave" {
   outages(edit ports, 3, 3, 10s)
   for name in ["switch", "other"] { expect ports.parent_penalty(name) == nothing }
   for port in 1..=3 { expect penalty(ports, port).points == 6000.0 }
+}
+
+test "a port that flaps for days needs no more memory than it did after ten minutes" {
+  // Its siblings match none of its outages, or every third one.
+  is_matched = each(false, true)
+  var ports = switch_with(3)
+  flap_during(edit ports, 0s, 10m, 500ms, is_matched)
+  early = sim.bytes_allocated(() => _ = copy ports)
+  flap_during(edit ports, 10m, 72h, 1m, is_matched)
+  flap_during(edit ports, 72h, 72h + 10m, 500ms, is_matched)
+  expect sim.bytes_allocated(() => _ = copy ports) <= early
+}
+
+fn flap_during(edit ports: Ports, from: Duration, to: Duration, gap: Duration, is_matched: Bool) {
+  for step in 0..(to - from).micros() / gap.micros() {
+    last = if is_matched and step % 3 == 0 { 3 } else { 1 }
+    for port in 1..=last { outages(edit ports, port, 1, from + step * gap) }
+  }
 }
