@@ -1,8 +1,7 @@
 # Notes
 
 ## Open questions
-- **Should a key that has just moved away still count toward its old parent's wave?** It doesn't. If 48 servers each fall under one parent and recover under another before the next is reported, their falls make no wave, and each server pays. Four such failovers in 15 s hold every server. Counting them would refund keys that the parent no longer has.
-- **Should a time that's far in the future be refused?** It's accepted, and the damper's clock then stands still until the caller's catches up. After one `advance` to a day ahead, nothing decays, and a key that flaps is withheld for that whole day, whatever `max_hold` is. The damper can't tell this from a day without reports, so refusing it needs a new setting.
+There are none.
 
 ## Rules that must always hold
 1. When my key goes down, listeners know at once. Only a recovery is ever withheld.
@@ -17,6 +16,7 @@
 - A key's first report is published at once and costs nothing, even under a parent that's over the limit.
 - Repeating a key's state costs nothing, and doesn't restart its quiet time.
 - A time that's earlier than one already given counts as that one, since refusing it could lose a fall.
+- A time that's far in the future is accepted, and the damper's clock then stands still until the caller's catches up.
 - A report is recorded before overdue keys are released. So if `advance` is late, a key that has since fallen, or whose parent has since been blamed, isn't published as up first.
 - A fall isn't published again when the recovery before it was withheld, since listeners were last told "down".
 - Points have no ceiling. A hold lasts until they've decayed to `release_level`, and is shown as holding until then.
@@ -33,4 +33,5 @@
 - A wave stays open while each new key joins within `window` of the last, even if later waves have begun.
 - A change joins the oldest open wave that began after the last one that its key was in, under any parent. So a key joins each wave only once, even if it moves, and its further changes are its own unless they make a new wave.
 - A report that names another parent, or none, moves the key. It keeps its own penalty, and leaves its old parent's hold behind.
+- Once a key has moved or been forgotten, its earlier changes count toward no new wave, even if it comes back.
 - A parent's penalty is forgotten when its last key moves or is forgotten. Forgetting a key publishes nothing.

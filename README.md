@@ -45,6 +45,8 @@ That prints up, down, up and down at once, and the last up three seconds later. 
 
 Publish every change in every `Update`, since a report on one key may release others, and reset your timer after each. Keys have to be unique across parents. The package reads no clock and keeps everything in memory.
 
+All times must come from one monotonic clock. A time that's far in the future is accepted, since it looks like a long quiet spell, and every hold that would have ended by then ends at once. The damper's clock then stands still until yours catches up. Meanwhile no points decay, no hold ends and `max_hold` doesn't start to run. So after one time that's a day ahead, a key that flaps is withheld for that whole day, and then for its hold or `max_hold`. No window passes either, so all of that day's changes can make waves together, and are kept in memory.
+
 A change takes logarithmic time on average, whatever the policy, and a key needs memory for the most changes that it has made in one `window`. One kind of history costs more. A refund has to work through the key's charges that are later than the refunded one, and they pile up if waves keep taking its falls and not its recoveries, or the reverse. That happens when its siblings keep falling under its parent and recovering under another. The work then grows with the square of the number of such waves in one window, so 10,000 took 5 s. Charges that have the same time as the refunded one add nothing to that.
 
 | `Policy` | Default | Meaning |

@@ -1,7 +1,8 @@
 // Withholds the recovery of keys that keep going down and coming back, such as links or servers.
 //
 // A damper reads no clock and starts no timer. Pass the time to each call, publish the changes that
-// it returns, and call `advance` at the next release time that it names.
+// it returns, and call `advance` at the next release time that it names. All of the times have to
+// come from one monotonic clock.
 
 pub module
 

@@ -82,6 +82,16 @@ test "a time in the past counts as the latest time" {
   expect links.next_release() == at(1h + 2m)
 }
 
+test "a time far in the future ends the holds before it, and stops the clock until then" {
+  var links = Links.new(Policy { max_hold: 1m })
+  flap(edit links, "a", 0s)
+  expect links.advance(at(24h)).changes == [up("a")]
+  flap(edit links, "b", 1s)
+  expect links.advance(at(23h)) == Update { changes: [], next_release: at(24h + 1m) }
+  expect links.status("b")?.penalty.points == 3000.0
+  expect links.advance(at(24h + 1m)).changes == [up("b")]
+}
+
 test "nothing is withheld if max_hold is 0s" {
   var links = Links.new(Policy { max_hold: 0s })
   flap(edit links, "a", 0s)

@@ -88,6 +88,21 @@ test "the outages of a port that has moved count toward no wave" {
   for port in 1..=3 { expect penalty(ports, port).points == 6000.0 }
 }
 
+test "a port that moves or is forgotten doesn't bring its outages back with it" {
+  var ports = switch_with(3)
+  for port in 1..=2 { outages(edit ports, port, 3, 10s) }
+  is_forgotten = each(false, true)
+  if is_forgotten { ports.forget(1) } else { _ = ports.report(1, "other", :up, at(10s)) }
+  _ = ports.report(1, "switch", :up, at(10s))
+
+  // Its one new outage is matched, and that doesn't uncover the three before it.
+  outages(edit ports, 1, 1, 10s)
+  outages(edit ports, 3, 3, 10s)
+  expect ports.parent_penalty("switch")?.points == 2000.0
+  expect penalty(ports, 1).points == if is_forgotten { 0.0 } else { 6000.0 }
+  for port in 2..=3 { expect penalty(ports, port).points == 4000.0 }
+}
+
 test "a port that flaps for days needs no more memory than it did after ten minutes" {
   // Its siblings match none of its outages, or every third one.
   is_matched = each(false, true)
