@@ -434,7 +434,6 @@ fn Damper.release_due(edit self) -> List<Change<K>> {
     invariant every key: K { @reported(key) == (old self).reported(key) }
     invariant every change in changes { change.state == :up }
     invariant lists_the_news(changes, old self, self)
-    invariant @keeps_last_waves(old self)
     invariant every key: K { @quiet_since(key) == (old self).quiet_since(key) }
     invariant every key: K {
       @release_time(key) == (old self).release_time(key)

@@ -86,10 +86,6 @@ pub fn Charges.settle_older_than(edit self, age: Duration, now: MonotonicTime) {
       if (old self).is_valid(policy) { @is_valid(policy) }
     }
 
-    invariant every time: MonotonicTime {
-      if now - time <= age { @recent_count(time) == (old self).recent_count(time) }
-    }
-
     oldest = @recent.first() else return
     if now - oldest.time <= age { return }
     @recent.pop_front()

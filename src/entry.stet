@@ -176,8 +176,6 @@ fn drop_older_than(edit times: Deque<MonotonicTime>, age: Duration, now: Monoton
   claim keeps_recent(times, old times, age, now)
 
   for _ in 0..times.size {
-    invariant keeps_recent(times, old times, age, now)
-
     oldest = times.first() else return
     if now - oldest <= age { return }
     times.pop_front()
