@@ -11,6 +11,8 @@ A Stet package that stops flapping links, devices or servers from causing churn.
 
     stet add PATH/TO/THIS/FOLDER flap/damper
 
+The first `stet add` and build of a program that imports this package is slow, and can take about two minutes, because Stet proves that the package doesn't crash. It caches that work, so a repeat can take under a second.
+
 ```stet
 import flap/damper { Damper, Policy, State }
 import tasks
