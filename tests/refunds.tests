@@ -1,6 +1,6 @@
-// Ports that have several outages inside one window, under the default policy.
+// Ports that have several outages inside one window.
 
-import damper { Damper, Penalty, State }
+import damper { Damper, Penalty, Policy, State }
 import sim
 import ./helpers { at }
 
@@ -9,8 +9,8 @@ type Ports = Damper<Int, Text>
 const nothing = Penalty { points: 0.0, offenses: 0, is_holding: false }
 
 // The ports are numbered from 1.
-fn switch_with(port_count: Int) -> Ports {
-  var ports = Ports.new()
+fn switch_with(port_count: Int, policy: Policy = Policy {}) -> Ports {
+  var ports = Ports.new(policy)
   for port in 1..=port_count { _ = ports.report(port, "switch", :up, at(0s)) }
   ports
 }
@@ -30,8 +30,8 @@ fn is_released_near(ports: Ports, port: Int, elapsed: Duration) -> Bool {
 }
 
 test "three outages that are reported port by port cost the ports nothing" {
-  port_count = each(3, 48)
-  var ports = switch_with(port_count)
+  (port_count, quorum) = each((3, 3), (48, 3), (48, 24))
+  var ports = switch_with(port_count, Policy { quorum })
   for port in 1..=port_count { outages(edit ports, port, 3, 10s) }
   expect ports.parent_penalty("switch") == Penalty { points: 6000.0, offenses: 1, is_holding: true }
   for port in 1..=port_count {
