@@ -10,7 +10,9 @@ There are none.
 4. What I'm given to publish is true and is news: it's the key's latest state, and not what I last published for it.
 5. If I sleep until the next release time, I miss no release, and I don't wake for nothing.
 6. While a key or its parent hasn't cooled after going over the limit, the key's recovery is published only once it has been quiet for the maximum holding time.
-7. If a parent's keys stay with it, and all of their changes come inside one window, the order of the reports doesn't change who pays. The parent pays for as many falls as `quorum` of its keys have each had, and each key pays only for its falls beyond that number. The same goes for recoveries.
+7. If a parent's keys and its quorum stay the same, and all of their changes come inside one window, the order of the reports doesn't change who pays. The parent pays for as many falls as a quorum of its keys have each had, and each key pays only for its falls beyond that number. The same goes for recoveries.
+8. A parent is charged just when a change joins no open wave and, counting it, at least the parent's quorum of different keys have a change to that state which counts toward a wave.
+9. Giving or taking back a quorum, or a key going out of service, by itself charges nobody, refunds nobody, publishes nothing and moves no release time.
 
 ## Other rules
 - A key's first report is published at once and costs nothing, even under a parent that's over the limit.
@@ -24,10 +26,17 @@ There are none.
 - A charge during a hold lengthens it, and isn't a new offense. Forgiveness counts from when the hold ends.
 - A hold that's too long for the clock lasts to the end of time. At that last instant nothing is held.
 - A hold counts as an offense even if the key stays down all through it. Parents learn and are forgiven as keys are.
-- A wave begins when `quorum` different keys of one parent change to the same state within `window`. The parent pays one penalty for it, however many keys are in it.
+- A parent's quorum is `share` percent of its keys in service, rounded up, or `quorum` if that's more.
+- A key is in service while it's reported up, withheld or not, and after its latest fall for `idle_after` or `window`, whichever is longer, the last instant included. One that has only ever been reported down isn't, and repeating "down" prolongs nothing.
+- A key is in service only for its present parent, and a move doesn't restart its time, even a move from no parent. Going out of service needs no wake-up, and the key is still kept.
+- A parent's own quorum overrides both `share` and `quorum`, and lasts until it's taken back, whether or not the parent has keys. One that's less than 2 is refused with the same error as the policy's, and changes nothing. Taking back one that was never given does nothing.
+- A change is judged by its parent's quorum at that report's time, once the report has moved its key and set its state.
+- A wave begins only at a change, and one change begins one wave at most. The parent pays one penalty for it, however many keys are in it.
+- If a quorum has dropped, more keys than it needs may be counting. The next wave takes one change from each of them, and each is refunded. Until then each pays for itself.
+- Raising a quorum undoes no wave, closes none that's open, and ends no hold.
 - A parent has a penalty but no state, and withholds only its own keys. A switch can also be reported as a key, under its rack, and then has a separate penalty in each role.
 - Each change that's charged to its key counts toward a wave until `window` has passed, the last instant included, even if the key has changed again since.
-- A wave that begins takes one change from each of its keys: the latest to that state which is inside `window` and in no wave. The key's other changes go on counting toward further waves.
+- A wave that begins takes one change from each of its keys: the latest to that state which is inside `window` and in no wave. The key's other changes go on counting toward further waves, even if it's the key that began this one.
 - The first keys of a wave are charged until the quorum is reached, and then refunded. That leaves a key as if the change had cost nothing, in its points, holds and offenses. Its other charges keep their own times, and its quiet time doesn't change.
 - A recovery that has been published is never taken back, even if it turns out to be in the wave that takes the parent over the limit.
 - A wave stays open while each new key joins within `window` of the last, even if later waves have begun.
