@@ -21,6 +21,7 @@ import ./src/parents { Parents }
 import ./src/policy as policies
 import ./src/room { out_of_room }
 import ./src/schedule { Place, Schedule, Wait }
+import ./src/service { Service }
 import ./src/timers { Timer }
 import ./src/waves { Verdict }
 
@@ -42,6 +43,9 @@ pub data Update<K> {
 // `penalty` is the key's own. `release_at` is none unless the key is withheld.
 pub data Status { reported: State, published: State, penalty: Penalty, release_at: MonotonicTime? }
 
+// How many keys a parent has in service, and how many have to change together to blame it.
+pub data ParentQuorum { in_service: Size, quorum: Int }
+
 // K is the type of the keys, and P is the type of their parents.
 pub type Damper<K: Key + Copy + Owned, P: Key + Copy + Owned> {
   pub readonly policy: Policy,
@@ -51,6 +55,7 @@ pub type Damper<K: Key + Copy + Owned, P: Key + Copy + Owned> {
   keys: Map<K, Entry<P>>,
   parents: Parents<K, P>,
   schedule: Schedule<K, P>,
+  service: Service<P>,
 }
   claim @policy.is_valid() and @parents.is_valid() and @schedule.is_valid()
 
@@ -89,7 +94,14 @@ pub fn Damper.new(policy: Policy = Policy {}) -> Damper<K, P> fails PolicyError 
 
   policies.check(policy)
   now = MonotonicTime.distant_past()
-  Damper { policy, now, keys: Map(), parents: Parents.new(), schedule: Schedule.new() }
+  Damper {
+    policy,
+    now,
+    keys: Map(),
+    parents: Parents.new(),
+    schedule: Schedule.new(),
+    service: Service.new(),
+  }
 }
 
 // Records a key's state, and returns what to publish, including any releases that are due.
@@ -132,7 +144,7 @@ pub fn Damper.report(edit self, key: K, parent: P?, state: State, now: Monotonic
     }
   }
 
-  @now = max(@now, now)
+  @move_clock(now)
 
   // The report is recorded before anything is released, so that an overdue recovery isn't
   // published by the same call that says the key is down.
@@ -161,7 +173,7 @@ pub fn Damper.advance(edit self, now: MonotonicTime) -> Update<K> {
   claim @charges_nobody(old self) and @remembers_waves(old self)
   claim every key: K { @parent(key) == (old self).parent(key) }
 
-  @now = max(@now, now)
+  @move_clock(now)
   changes = @release_due()
   Update { changes, next_release: @next_release() }
 }
@@ -219,6 +231,13 @@ pub fn Damper.parent_penalty(self, parent: P) -> Penalty? {
   (try @parents.account(parent)).penalty_at(@now, @policy)
 }
 
+// A parent's quorum as of the latest `report` or `advance`, even if it has no keys.
+pub fn Damper.parent_quorum(self, parent: P) -> ParentQuorum {
+  claim never panics
+
+  ParentQuorum { in_service: @service.count(parent), quorum: @policy.quorum }
+}
+
 // Drops a key that no longer exists, along with any recovery that's withheld, and returns false if
 // it was unknown. Other keys' release times stay as they were.
 pub fn Damper.forget(edit self, key: K) -> ignorable Bool {
@@ -236,7 +255,13 @@ pub fn Damper.forget(edit self, key: K) -> ignorable Bool {
   entry = @keys.swap_remove(key) else return false
   @schedule.remove(key, entry.parent)
   @parents.leave(key, entry.parent)
+  if entry.is_in_service(@now, @policy) { @service.remove(entry.parent, entry.fall) }
   true
+}
+
+fn Damper.move_clock(edit self, now: MonotonicTime) {
+  @now = max(@now, now)
+  @service.remove_idle(@now, policies.service_after_fall(@policy))
 }
 
 fn Damper.record(edit self, key: K, parent: P?, state: State) {
@@ -256,6 +281,7 @@ fn Damper.record(edit self, key: K, parent: P?, state: State) {
   if not @keys.has(key) {
     @keys[key] = Entry.new(parent, state, @now)
     @parents.join(key, parent)
+    if state == :up { _ = @service.add(parent, fell_at: none) }
     return
   }
 
@@ -323,12 +349,14 @@ fn Damper.turn(edit self, key: K, state: State) -> Verdict<K> {
   }
 
   edit entry = known(edit @keys, key)
+  if entry.is_in_service(@now, @policy) { @service.remove(entry.parent, entry.fall) }
+  fall = @service.add(entry.parent, fell_at: if state == :down { @now } else { none })
   verdict = @parents.judge(key, entry.parent, state, entry.last_wave(state), @now, @policy)
   if verdict is :began(_, _) {
     @schedule.hold_parent(entry.parent, @parents.cools_at(entry.parent))
   }
 
-  entry.flip(verdict.wave(), @now, @policy)
+  entry.flip(verdict.wave(), fall, @now, @policy)
   reschedule(edit @schedule, key, entry, @parents, @policy)
   verdict
 }
@@ -490,7 +518,13 @@ fn Damper.move(edit self, key: K, parent: P?) {
   leave(edit @parents, key, former)
   @schedule.remove(key, former)
   edit entry = known(edit @keys, key)
-  entry.move(parent)
+  var fall = entry.fall
+  if entry.is_in_service(@now, @policy) {
+    @service.remove(former, fall)
+    fall = @service.add(parent, fell_at: fall?.0)
+  }
+
+  entry.move(parent, fall)
   prove if parent is some(name) { not @parents.has(name, key) }
   @parents.join(key, parent)
   prove every state: State { @parents.suspected_at(parent, state, key) is none }

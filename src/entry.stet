@@ -3,7 +3,8 @@
 import ./account { Account }
 import ./charges { Charges, account_for, without_last }
 import ./open_waves { WaveNumber }
-import ./policy { Policy }
+import ./policy { Policy, service_after_fall }
+import ./service { Fall }
 
 pub type State = up | down
 
@@ -18,6 +19,9 @@ pub type Entry<P: Owned> {
   pub readonly parent: P?,
   pub readonly phase: Phase,
   pub readonly changed_at: MonotonicTime,
+
+  // This is none if the key is up, or has only ever been reported down.
+  pub readonly fall: Fall? = none,
   charges: Charges = Charges.new(),
 
   // The first keys of a wave are charged before anyone can tell that it's a wave. So these are the
@@ -43,6 +47,10 @@ pub fn Entry.last_wave(self, state: State) -> WaveNumber {
   if state == :down { @fall_wave } else { @recovery_wave }
 }
 
+pub fn Entry.is_in_service(self, now: MonotonicTime, policy: Policy) -> Bool {
+  @phase != :down or @fall is some((time, _)) and now - time <= service_after_fall(policy)
+}
+
 // When the key made the change that the next wave would take, if its window hasn't passed by then.
 pub fn Entry.next_refund(self, state: State) -> MonotonicTime? {
   claim result == @refund_time(state)
@@ -52,7 +60,7 @@ pub fn Entry.next_refund(self, state: State) -> MonotonicTime? {
 
 // Records a change to the other state, which is charged unless it's in a wave. A recovery is
 // withheld until `release` is called.
-pub fn Entry.flip(edit self, wave: WaveNumber?, now: MonotonicTime, policy: Policy) {
+pub fn Entry.flip(edit self, wave: WaveNumber?, fall: Fall?, now: MonotonicTime, policy: Policy) {
   spec is_charged = wave is none
 
   claim if (old self).is_valid(policy) and old @changed_at <= now { @is_valid(policy) }
@@ -77,6 +85,7 @@ pub fn Entry.flip(edit self, wave: WaveNumber?, now: MonotonicTime, policy: Poli
 
   @phase = if @phase == :down { :withheld } else { :down }
   @changed_at = now
+  @fall = fall
   match wave {
     some(number) => @enter_wave(@phase.reported, number)
     none => @charge(@phase.reported, now, policy)
@@ -128,7 +137,7 @@ pub fn Entry.refund(edit self, state: State, wave: WaveNumber, policy: Policy) -
 }
 
 // The key keeps its charges, and no wave can take them after this.
-pub fn Entry.move(edit self, take parent: P?) {
+pub fn Entry.move(edit self, take parent: P?, fall: Fall?) {
   claim every policy: Policy {
     if (old self).is_valid(policy) { @is_valid(policy) }
   }
@@ -137,6 +146,7 @@ pub fn Entry.move(edit self, take parent: P?) {
   claim every state: State { @refund_time(state) is none }
 
   @parent = parent
+  @fall = fall
   @settle_all()
 }
 

@@ -26,6 +26,10 @@ pub data Policy {
   // A parent is blamed when `quorum` of its keys change to the same state within `window`.
   quorum: Int = 3,
   window: Duration = 2s,
+
+  // A key is in service while it's up, and for this long after it falls, or for `window` if that's
+  // longer.
+  idle_after: Duration = 10m,
 }
 
 pub table PolicyError | message: Str {
@@ -37,6 +41,7 @@ pub table PolicyError | message: Str {
   forgive_after       | "forgive_after can't be negative"
   quorum              | "quorum must be at least 2"
   window              | "window can't be negative"
+  idle_after          | "idle_after can't be negative"
 }
 
 pub PolicyError is Shown {
@@ -52,7 +57,11 @@ pub spec fn Policy.is_valid(self) -> Bool {
     and @max_hold >= 0s
     and @forgive_after >= 0s
     and @window >= 0s
+    and @idle_after >= 0s
 }
+
+// How long a key stays in service after it falls.
+pub fn service_after_fall(policy: Policy) -> Duration { max(policy.idle_after, policy.window) }
 
 // Fails with the first setting that's out of range.
 pub fn check(policy: Policy) fails PolicyError {
@@ -66,4 +75,5 @@ pub fn check(policy: Policy) fails PolicyError {
   if policy.forgive_after < 0s { fail :forgive_after }
   if policy.quorum < 2 { fail :quorum }
   if policy.window < 0s { fail :window }
+  if policy.idle_after < 0s { fail :idle_after }
 }

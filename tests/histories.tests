@@ -28,6 +28,7 @@ const quick = Policy {
   half_life: 10s,
   max_hold: 50s,
   forgive_after: 90s,
+  idle_after: 3s,
 }
 
 const policies = [
@@ -168,6 +169,7 @@ fn Run.compare(self) {
     penalty = @damper.parent_penalty(parent)
     expect (penalty is not none) == @model.keys.any((_, known) => known.parent == parent)
     if penalty is some(found) { @compare_penalty(found, @model.parent_balance(parent)) }
+    expect @damper.parent_quorum(parent).in_service == @model.in_service(parent)
   }
 }
 

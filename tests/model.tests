@@ -64,6 +64,19 @@ pub fn Model.parent_balance(self, parent: Int) -> Balance {
   @balance(@waves.filter(wave => wave.parent == parent).map(wave => wave.began))
 }
 
+// A key's events are its changes, so one that has only ever been reported down has no fall.
+pub fn Model.in_service(self, parent: Int) -> Int {
+  @keys.count((key, known) => {
+    has_recent_fall = @events.any(event => {
+      age = (@now - event.time) * 1us
+      (event.key, event.state) == (key, State.down)
+        and (age <= @policy.idle_after or age <= @policy.window)
+    })
+
+    known.parent == parent and (known.reported == :up or has_recent_fall)
+  })
+}
+
 fn Model.move(edit self, key: Int, parent: Int?) {
   @keys[key].parent = parent
   for edit event in @events {
