@@ -235,7 +235,8 @@ pub fn Damper.parent_penalty(self, parent: P) -> Penalty? {
 pub fn Damper.parent_quorum(self, parent: P) -> ParentQuorum {
   claim never panics
 
-  ParentQuorum { in_service: @service.count(parent), quorum: @policy.quorum }
+  in_service = @service.count(parent)
+  ParentQuorum { in_service, quorum: policies.quorum_for(@policy, in_service) }
 }
 
 // Drops a key that no longer exists, along with any recovery that's withheld, and returns false if
@@ -351,7 +352,9 @@ fn Damper.turn(edit self, key: K, state: State) -> Verdict<K> {
   edit entry = known(edit @keys, key)
   if entry.is_in_service(@now, @policy) { @service.remove(entry.parent, entry.fall) }
   fall = @service.add(entry.parent, fell_at: if state == :down { @now } else { none })
-  verdict = @parents.judge(key, entry.parent, state, entry.last_wave(state), @now, @policy)
+  in_service = if entry.parent is some(name) { @service.count(name) } else { 0 }
+  quorum = policies.quorum_for(@policy, in_service)
+  verdict = @parents.judge(key, entry.parent, state, entry.last_wave(state), quorum, @now, @policy)
   if verdict is :began(_, _) {
     @schedule.hold_parent(entry.parent, @parents.cools_at(entry.parent))
   }

@@ -41,6 +41,7 @@ pub fn Parent.judge(
   state: State,
   last_wave: WaveNumber,
   new_wave: WaveNumber,
+  quorum: Int,
   now: MonotonicTime,
   policy: Policy,
 ) -> Verdict<K> {
@@ -50,7 +51,7 @@ pub fn Parent.judge(
   }
 
   edit waves = if state == :down { @falls } else { @recoveries }
-  verdict = waves.observe(key, last_wave, new_wave, now, policy)
+  verdict = waves.observe(key, last_wave, new_wave, quorum, now, policy)
   if verdict is :began(_, _) { @account.charge(now, policy) }
   verdict
 }

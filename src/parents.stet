@@ -94,6 +94,7 @@ pub inline fn Parents.judge(
   parent: P?,
   state: State,
   last_wave: WaveNumber,
+  quorum: Int,
   now: MonotonicTime,
   policy: Policy,
 ) -> Verdict<K> {
@@ -122,7 +123,9 @@ pub inline fn Parents.judge(
   }
 
   claim @adds_no_suspect(old self, but: (key, state))
-  claim if @suspected_at(parent, state, key) is some(time) { result is :alone and time == now }
+  claim if @suspected_at(parent, state, key) is some(time) {
+    if result is :alone { time == now } else { (old self).suspected_at(parent, state, key) == time }
+  }
 
   // A parent is charged once if a wave begins, and otherwise no parent is.
   claim every name: P {
@@ -151,7 +154,7 @@ pub inline fn Parents.judge(
 
   name = parent else return :alone
   new_wave = @newest_wave.checked_add(1) else out_of_room()
-  verdict = @known(name).judge(key, state, last_wave, new_wave, now, policy)
+  verdict = @known(name).judge(key, state, last_wave, new_wave, quorum, now, policy)
   if verdict is :began(_, _) { @newest_wave = new_wave }
   verdict
 }

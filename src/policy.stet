@@ -23,8 +23,10 @@ pub data Policy {
   // Earlier holds are forgotten once this long has passed since the last one ended.
   forgive_after: Duration = 1h,
 
-  // A parent is blamed when `quorum` of its keys change to the same state within `window`.
+  // A parent is blamed when a quorum of its keys change to the same state within `window`. That's
+  // `share` percent of its keys in service, rounded up, or `quorum` if that's more.
   quorum: Int = 3,
+  share: Int = 0,
   window: Duration = 2s,
 
   // A key is in service while it's up, and for this long after it falls, or for `window` if that's
@@ -41,6 +43,7 @@ pub table PolicyError | message: Str {
   forgive_after       | "forgive_after can't be negative"
   quorum              | "quorum must be at least 2"
   window              | "window can't be negative"
+  share               | "share must be from 0 to 100"
   idle_after          | "idle_after can't be negative"
 }
 
@@ -57,7 +60,14 @@ pub spec fn Policy.is_valid(self) -> Bool {
     and @max_hold >= 0s
     and @forgive_after >= 0s
     and @window >= 0s
+    and 0 <= @share <= 100
     and @idle_after >= 0s
+}
+
+// The quorum of a parent that has this many keys in service.
+pub fn quorum_for(policy: Policy, in_service: Size) -> Int {
+  if not (0 <= policy.share <= 100) { panic("a damper's policy has been checked") }
+  max(policy.quorum, (in_service * policy.share).ceil_div(100))
 }
 
 // How long a key stays in service after it falls.
@@ -75,5 +85,6 @@ pub fn check(policy: Policy) fails PolicyError {
   if policy.forgive_after < 0s { fail :forgive_after }
   if policy.quorum < 2 { fail :quorum }
   if policy.window < 0s { fail :window }
+  if not (0 <= policy.share <= 100) { fail :share }
   if policy.idle_after < 0s { fail :idle_after }
 }

@@ -1,7 +1,7 @@
 // Finds waves: changes by several siblings to the same state at about the same time.
 //
-// A wave begins when `quorum` different keys have changed within `window`. Others can join it for
-// as long as each comes within `window` of the one before, so a slow reboot is a single wave.
+// A wave begins when a quorum of different keys have changed within `window`. Others can join it
+// for as long as each comes within `window` of the one before, so a slow reboot is a single wave.
 //
 // A damper numbers its waves as they begin, whatever their parents. Each key remembers the last one
 // that it was in, and can join only a later one. So a key that flaps by itself can't hide in a
@@ -26,8 +26,8 @@ pub fn Verdict.wave(self) -> WaveNumber? {
 
 // Watches the changes to one state among the keys of one parent.
 pub type Waves<K: Key + Copy + Owned> {
-  // The keys that have a change that's in no wave, and when the latest of those was. There are
-  // always fewer than `quorum`, but that may be very many.
+  // The keys that have a change that's in no wave, and when the latest of those was. There may be
+  // very many, and more than a quorum if that has dropped.
   suspects: Timers<K>,
   open: OpenWaves,
 }
@@ -56,6 +56,7 @@ pub fn Waves.observe(
   key: K,
   last_wave: WaveNumber,
   new_wave: WaveNumber,
+  quorum: Int,
   now: MonotonicTime,
   policy: Policy,
 ) -> Verdict<K> {
@@ -63,15 +64,21 @@ pub fn Waves.observe(
     wave > last_wave and (old self).is_open(wave, now, policy)
   }
 
+  spec earlier_change = if (old self).is_recent(key, now, policy) {
+    (old @suspects).get(key)
+  } else {
+    none
+  }
+
   // Each key that counts toward the quorum is named for a refund, and no other is.
   claim match result {
     :joined(wave) => wave > last_wave
       and (old self).is_open(wave, now, policy)
       and (every older in last_wave + 1..wave { not (old self).is_open(older, now, policy) })
-    :alone => not can_join and @suspects.size() < policy.quorum
+    :alone => not can_join and @suspects.size() < quorum
     :began(wave, siblings) => not can_join
       and wave == new_wave
-      and siblings.size + 1 >= policy.quorum
+      and siblings.size + 1 >= quorum
       and (every i in 0..siblings.size {
         every j in 0..i { siblings[i] != siblings[j] }
       })
@@ -81,7 +88,7 @@ pub fn Waves.observe(
   }
 
   // A change is suspected until it's in a wave, or the window has passed.
-  claim @suspects.get(key) == if result is :alone { some(now) } else { none }
+  claim @suspects.get(key) == if result is :alone { some(now) } else { earlier_change }
   claim every other: K {
     stays = (old self).is_recent(other, now, policy) and result is not :began(_, _)
     other == key or @suspects.get(other) == if stays { (old @suspects).get(other) } else { none }
@@ -107,7 +114,6 @@ pub fn Waves.observe(
     every sibling in siblings { sibling != key and (old self).is_suspect(sibling) }
   }
 
-  @suspects.cancel(key)
   @suspects.cancel_older_than(policy.window, now)
   @open.close_idle(now, policy.window)
   if @open.first_after(last_wave) is some(wave) {
@@ -115,13 +121,19 @@ pub fn Waves.observe(
     return :joined(wave)
   }
 
-  if @suspects.size() + 1 < policy.quorum {
+  earlier = @suspects.get(key)
+  @suspects.cancel(key)
+  if @suspects.size() + 1 < quorum {
     @suspects.set(key, now)
     return :alone
   }
 
   others = @suspects.keys()
   @suspects = Timers.new()
+
+  // If the quorum has dropped, a key that was already counting can begin a wave. The wave takes its
+  // new change, so the earlier one goes on counting.
+  if earlier is some(time) { @suspects.set(key, time) }
   @open.keep_open(new_wave, now)
   :began(new_wave, others)
 }

@@ -4,7 +4,7 @@ fn verdicts(changes: [(Int, Duration)]) -> List<Verdict<Int>> {
   for (key, time) in changes {
     new_wave = (last_waves.values().max() else 0) + 1
     last_wave = last_waves.get(key) else 0
-    verdict = waves.observe(key, last_wave, new_wave, Clock.monotonic() + time, Policy {})
+    verdict = waves.observe(key, last_wave, new_wave, 3, Clock.monotonic() + time, Policy {})
     if verdict.wave() is some(wave) { last_waves[key] = wave }
     if verdict is :began(wave, siblings) {
       for sibling in siblings { last_waves[sibling] = wave }
@@ -47,7 +47,10 @@ test "a late key joins each wave that's still open, oldest first" {
 
 test "a key that has left doesn't count toward a quorum" {
   var waves = Waves<Int>.new()
-  for key in [1, 2] { _ = waves.observe(key, 0, 1, Clock.monotonic(), Policy {}) }
+  for key in [1, 2] {
+    _ = waves.observe(key, 0, 1, 3, Clock.monotonic(), Policy {})
+  }
+
   waves.remove(1)
-  expect waves.observe(3, 0, 1, Clock.monotonic(), Policy {}) == :alone
+  expect waves.observe(3, 0, 1, 3, Clock.monotonic(), Policy {}) == :alone
 }

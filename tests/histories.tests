@@ -37,6 +37,8 @@ const policies = [
   Policy { ..quick, limit: 901, max_hold: 3s, window: 5s },
   Policy { ..quick, quorum: 4, max_hold: 1h, forgive_after: 0s },
   Policy { ..quick, max_hold: 0s },
+  Policy { ..quick, quorum: 2, share: 60 },
+  Policy { ..quick, quorum: 2, share: 100, idle_after: 0s, window: 4s },
 ]
 
 type Payer = key(Int) | parent(Int)
@@ -169,7 +171,8 @@ fn Run.compare(self) {
     penalty = @damper.parent_penalty(parent)
     expect (penalty is not none) == @model.keys.any((_, known) => known.parent == parent)
     if penalty is some(found) { @compare_penalty(found, @model.parent_balance(parent)) }
-    expect @damper.parent_quorum(parent).in_service == @model.in_service(parent)
+    shown = @damper.parent_quorum(parent)
+    expect shown.in_service == @model.in_service(parent) and shown.quorum == @model.quorum(parent)
   }
 }
 
@@ -239,6 +242,8 @@ test "the most extreme policies and times still release every key" {
     max_doublings: most,
     forgive_after: each(lengths),
     window: each(lengths),
+    share: each(0, 100),
+    idle_after: each(lengths),
   }
 
   var links = Damper<Int, Int>.new(policy)

@@ -28,7 +28,7 @@ pub fn Model.report(edit self, key: Int, parent: Int?, state: State, time: Int) 
   if @keys[key].reported != state {
     @keys[key] = Known { ..first, published: :down }
     @events.push(Event { key, parent, state, time: @now })
-    if parent is not none { @blame(key, parent, state) }
+    if parent is some(name) { @blame(key, name, state) }
   }
 
   @advance(time)
@@ -77,6 +77,12 @@ pub fn Model.in_service(self, parent: Int) -> Int {
   })
 }
 
+pub fn Model.quorum(self, parent: Int) -> Int {
+  var quorum = @policy.quorum
+  while quorum * 100 < @policy.share * @in_service(parent) { quorum += 1 }
+  quorum
+}
+
 fn Model.move(edit self, key: Int, parent: Int?) {
   @keys[key].parent = parent
   for edit event in @events {
@@ -89,7 +95,7 @@ fn Model.move(edit self, key: Int, parent: Int?) {
 }
 
 // Puts the newest event in a wave, if it belongs in one.
-fn Model.blame(edit self, key: Int, parent: Int?, state: State) {
+fn Model.blame(edit self, key: Int, parent: Int, state: State) {
   since = @now - @policy.window.micros()
   earlier = @events.filter(event => (event.key, event.state) == (key, state))
   for index in (earlier.filter_map(event => event.wave).max() else -1) + 1..@waves.size {
@@ -112,7 +118,7 @@ fn Model.blame(edit self, key: Int, parent: Int?, state: State) {
     if latest is some(index) { together.push(index) }
   }
 
-  if together.size < @policy.quorum { return }
+  if together.size < @quorum(parent) { return }
   for index in together { @events[index].wave = @waves.size }
   @waves.push(Wave { parent, state, began: @now, last_joined: @now })
 }

@@ -1,12 +1,14 @@
 // Switches of different sizes, and the quorums that they get.
 
-import damper { Damper, Policy, State }
+import damper { Damper, Penalty, Policy, State }
 import ./helpers { at }
 
 type Ports = Damper<Int, Text>
 
+const nothing = Penalty { points: 0.0, offenses: 0, is_holding: false }
+
 // The ports are numbered from 1.
-fn switch_with(port_count: Int, policy: Policy = Policy {}) -> Ports {
+fn switch_with(port_count: Int, policy: Policy = Policy { share: 25 }) -> Ports {
   var ports = Ports.new(policy)
   report(edit ports, 1, port_count, :up, 0s)
   ports
@@ -16,6 +18,27 @@ fn report(edit ports: Ports, first: Int, last: Int, state: State, elapsed: Durat
   for port in first..=last { _ = ports.report(port, "switch", state, at(elapsed)) }
 }
 
+fn outages(edit ports: Ports, first: Int, last: Int, count: Int, elapsed: Duration) {
+  for port in first..=last {
+    for _ in 0..count {
+      for state in [State.down, :up] { report(edit ports, port, port, state, elapsed) }
+    }
+  }
+}
+
+fn each_has(ports: Ports, first: Int, last: Int, penalty: Penalty) -> Bool {
+  List
+    .filled_by(last - first + 1, at => first + at)
+    .all(port => ports.status(port)?.penalty == penalty)
+}
+
+fn unheld(points: F64) -> Penalty { Penalty { ..nothing, points } }
+
+fn switch_points(ports: Ports) -> F64 {
+  ports.parent_penalty("switch")?.points else panic("the switch has ports")
+}
+
+fn quorum(ports: Ports) -> Int { ports.parent_quorum("switch").quorum }
 fn in_service(ports: Ports, name: Text = "switch") -> Int { ports.parent_quorum(name).in_service }
 
 test "a port is in service once it has been reported up, withheld or not" {
@@ -60,4 +83,74 @@ test "a port that's forgotten is out of service, and is new if it comes back" {
   expect in_service(ports) == 1
   report(edit ports, 1, 1, :down, 11s)
   expect in_service(ports) == 1
+}
+
+test "a quorum is a share of the ports, rounded up, and no less than the policy's" {
+  (port_count, expected) = each((0, 3), (8, 3), (48, 12), (49, 13), (2000, 500))
+  expect quorum(switch_with(port_count)) == expected
+  expect quorum(switch_with(port_count, Policy {})) == 3
+}
+
+test "eleven ports of 48 pay for themselves, and a twelfth makes it the switch's fault" {
+  held = Penalty { points: 4000.0, offenses: 1, is_holding: true }
+  var ports = switch_with(48)
+  outages(edit ports, 1, 11, 2, 10s)
+  expect ports.parent_penalty("switch") == nothing and each_has(ports, 1, 11, held)
+  outages(edit ports, 12, 12, 2, 10s)
+  expect ports.parent_penalty("switch") == held and each_has(ports, 1, 48, nothing)
+  for port in 1..=11 { expect ports.published(port) == :up }
+  expect ports.status(12)?.release_at is some(time) and at(154.85s) <= time <= at(154.95s)
+}
+
+test "ports that never came up don't raise the quorum" {
+  var ports = switch_with(6)
+  report(edit ports, 7, 48, :down, 0s)
+  expect in_service(ports) == 6 and quorum(ports) == 3
+  report(edit ports, 1, 3, :down, 10s)
+  expect switch_points(ports) == 1000.0 and each_has(ports, 1, 48, nothing)
+}
+
+test "ports that stay down raise the quorum until the last instant of idle_after" {
+  (late, count, shared, own) = each((0us, 48, 1.0, 1000.0), (1us, 8, 1001.0, 0.0))
+  var ports = switch_with(48)
+  for elapsed in [10s, 300s] { report(edit ports, 9, 48, :down, elapsed) }
+  report(edit ports, 1, 3, :down, 610s + late)
+  expect in_service(ports) == count and switch_points(ports).is_near(shared, 0.05)
+  expect each_has(ports, 1, 3, unheld(own))
+}
+
+test "a change counts its own port in the quorum, if it moves it or brings it into service" {
+  var ports = switch_with(2, Policy { quorum: 2, share: 100 })
+  report(edit ports, 1, 2, :down, 0s)
+  _ = ports.report(3, each(some("switch"), some("other"), none), :down, at(0s))
+
+  // With port 3 there are three in service, so its recovery and one more aren't enough.
+  for port in [1, 3] { report(edit ports, port, port, :up, 0s) }
+  expect quorum(ports) == 3 and switch_points(ports) == 1000.0
+  report(edit ports, 2, 2, :up, 0s)
+  expect switch_points(ports) == 2000.0 and each_has(ports, 1, 3, nothing)
+}
+
+test "ports that go out of service lower the quorum, and only the next change begins a wave" {
+  var ports = switch_with(48)
+  report(edit ports, 9, 48, :down, 10s)
+  report(edit ports, 1, 5, :down, 610s)
+  expect ports.advance(at(610s + 1us)).changes == [] and quorum(ports) == 3
+  report(edit ports, 1, 5, :down, 610s + 1us)
+  expect switch_points(ports).is_near(1.0, 0.05)
+  for port in 1..=5 { expect ports.status(port)?.penalty.points.round() == 1000.0 }
+  report(edit ports, 6, 6, :down, 611s)
+  expect switch_points(ports).is_near(1001.0, 0.05) and each_has(ports, 1, 6, nothing)
+}
+
+test "a port that begins a wave after the quorum drops still has its earlier change counted" {
+  var ports = switch_with(3, Policy { quorum: 2, share: 100 })
+  outages(edit ports, 1, 2, 1, 10s)
+  ports.forget(3)
+
+  // Port 1's second outage is matched with port 2's first, and then the reverse.
+  outages(edit ports, 1, 1, 1, 10s)
+  expect switch_points(ports) == 2000.0 and each_has(ports, 1, 1, unheld(2000.0))
+  outages(edit ports, 2, 2, 1, 10s)
+  expect switch_points(ports) == 4000.0 and each_has(ports, 1, 2, nothing)
 }
