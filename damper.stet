@@ -44,7 +44,8 @@ pub data Update<K> {
 pub data Status { reported: State, published: State, penalty: Penalty, release_at: MonotonicTime? }
 
 // How many keys a parent has in service, and how many have to change together to blame it.
-pub data ParentQuorum { in_service: Size, quorum: Int }
+// `is_own` is true if that came from `set_quorum`, and not from the policy.
+pub data ParentQuorum { in_service: Size, quorum: Int, is_own: Bool }
 
 // K is the type of the keys, and P is the type of their parents.
 pub type Damper<K: Key + Copy + Owned, P: Key + Copy + Owned> {
@@ -56,6 +57,9 @@ pub type Damper<K: Key + Copy + Owned, P: Key + Copy + Owned> {
   parents: Parents<K, P>,
   schedule: Schedule<K, P>,
   service: Service<P>,
+
+  // These aren't in `parents`, since they outlast a parent's keys.
+  own_quorums: Map<P, Int>,
 }
   claim @policy.is_valid() and @parents.is_valid() and @schedule.is_valid()
 
@@ -101,6 +105,7 @@ pub fn Damper.new(policy: Policy = Policy {}) -> Damper<K, P> fails PolicyError 
     parents: Parents.new(),
     schedule: Schedule.new(),
     service: Service.new(),
+    own_quorums: Map(),
   }
 }
 
@@ -235,8 +240,28 @@ pub fn Damper.parent_penalty(self, parent: P) -> Penalty? {
 pub fn Damper.parent_quorum(self, parent: P) -> ParentQuorum {
   claim never panics
 
-  in_service = @service.count(parent)
-  ParentQuorum { in_service, quorum: policies.quorum_for(@policy, in_service) }
+  ParentQuorum {
+    in_service: @service.count(parent),
+    quorum: quorum_of(parent, @own_quorums, @service, @policy),
+    is_own: @own_quorums.has(parent),
+  }
+}
+
+// Gives a parent its own quorum, in place of the policy's or of one that it had, or fails if that's
+// less than 2. It lasts until `clear_quorum`, whether or not the parent has keys. It applies from
+// the next change, so there's nothing to publish and no release time moves.
+pub fn Damper.set_quorum(edit self, parent: P, quorum: Int) fails PolicyError {
+  claim never panics
+
+  if quorum < 2 { fail :quorum }
+  @own_quorums[parent] = quorum
+}
+
+// Takes back a parent's own quorum, and returns false if it had none.
+pub fn Damper.clear_quorum(edit self, parent: P) -> ignorable Bool {
+  claim never panics
+
+  @own_quorums.swap_remove(parent) is not none
 }
 
 // Drops a key that no longer exists, along with any recovery that's withheld, and returns false if
@@ -352,8 +377,7 @@ fn Damper.turn(edit self, key: K, state: State) -> Verdict<K> {
   edit entry = known(edit @keys, key)
   if entry.is_in_service(@now, @policy) { @service.remove(entry.parent, entry.fall) }
   fall = @service.add(entry.parent, fell_at: if state == :down { @now } else { none })
-  in_service = if entry.parent is some(name) { @service.count(name) } else { 0 }
-  quorum = policies.quorum_for(@policy, in_service)
+  quorum = quorum_of(entry.parent, @own_quorums, @service, @policy)
   verdict = @parents.judge(key, entry.parent, state, entry.last_wave(state), quorum, @now, @policy)
   if verdict is :began(_, _) {
     @schedule.hold_parent(entry.parent, @parents.cools_at(entry.parent))
@@ -362,6 +386,17 @@ fn Damper.turn(edit self, key: K, state: State) -> Verdict<K> {
   entry.flip(verdict.wave(), fall, @now, @policy)
   reschedule(edit @schedule, key, entry, @parents, @policy)
   verdict
+}
+
+// A key that has no parent is in no wave, whatever this returns for it.
+fn quorum_of<P: Key + Copy + Owned>(
+  parent: P?,
+  own_quorums: Map<P, Int>,
+  service: Service<P>,
+  policy: Policy,
+) -> Int {
+  name = parent else return policy.quorum
+  own_quorums.get(name) else policies.quorum_for(policy, service.count(name))
 }
 
 fn Damper.refund(edit self, siblings: [K], state: State, wave: WaveNumber) {

@@ -8,6 +8,7 @@ import ./model { Balance, Model }
 
 type SmallKey = Int where 0 <= it <= 5
 type SmallParent = Int where 0 <= it <= 1
+type SmallQuorum = Int where 1 <= it <= 7
 
 // In half-seconds. The clock may step back.
 type Ticks = Int where -2 <= it <= 400
@@ -17,6 +18,8 @@ type Step =
   | flip_up_to(SmallKey)
   | report(SmallKey, SmallParent?, State)
   | forget(SmallKey)
+  | set_quorum(SmallParent, SmallQuorum)
+  | clear_quorum(SmallParent)
   | pass(Ticks)
   | advance
   | wake
@@ -65,6 +68,20 @@ fn Run.step(edit self, step: Step) {
     :forget(key) => {
       expect @damper.forget(key) == (@heard.swap_remove(key) is not none)
       @model.forget(key)
+      @compare()
+    }
+    :set_quorum(parent, quorum) => {
+      if quorum < 2 {
+        expect @damper.set_quorum(parent, quorum) fails :quorum
+      } else {
+        @damper.set_quorum(parent, quorum)
+        @model.own_quorums[parent] = quorum
+      }
+
+      @compare()
+    }
+    :clear_quorum(parent) => {
+      expect @damper.clear_quorum(parent) == (@model.own_quorums.swap_remove(parent) is not none)
       @compare()
     }
     :pass(ticks) => @clock = max(@clock + ticks * 500ms, 0s)
@@ -173,6 +190,7 @@ fn Run.compare(self) {
     if penalty is some(found) { @compare_penalty(found, @model.parent_balance(parent)) }
     shown = @damper.parent_quorum(parent)
     expect shown.in_service == @model.in_service(parent) and shown.quorum == @model.quorum(parent)
+    expect shown.is_own == @model.own_quorums.has(parent)
   }
 }
 
@@ -227,6 +245,19 @@ test "busy histories keep the rules and agree with the model" {
 test "long histories keep the rules and agree with the model" {
   var run = Run.new(each(policies)), rng = random.new(each(0..6))
   for _ in 0..400 { run.step(random_step(edit rng)) }
+}
+
+// Here charges pile up under a high quorum, and are still counting when it drops.
+test "histories with changing quorums keep the rules and agree with the model" {
+  var run = Run.new(each(policies)), rng = random.new(each(0..4))
+  for _ in 0..200 {
+    run.step(match rng.below(12) {
+      0..=1 => :set_quorum(0, rng.below(7) + 1)
+      2 => :clear_quorum(0)
+      3..=8 => :flip(rng.below(4))
+      else => random_step(edit rng)
+    })
+  }
 }
 
 test "the most extreme policies and times still release every key" {

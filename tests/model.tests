@@ -15,6 +15,7 @@ pub type Model {
   policy: Policy,
   pub readonly now: Int = 0,
   pub readonly keys: Map<Int, Known> = Map(),
+  pub own_quorums: Map<Int, Int> = Map(),
   events: List<Event> = [],
   waves: List<Wave> = [],
 }
@@ -78,6 +79,7 @@ pub fn Model.in_service(self, parent: Int) -> Int {
 }
 
 pub fn Model.quorum(self, parent: Int) -> Int {
+  if @own_quorums.get(parent) is some(own) { return own }
   var quorum = @policy.quorum
   while quorum * 100 < @policy.share * @in_service(parent) { quorum += 1 }
   quorum

@@ -1,6 +1,6 @@
 // Switches of different sizes, and the quorums that they get.
 
-import damper { Damper, Penalty, Policy, State }
+import damper { Damper, ParentQuorum, Penalty, Policy, State }
 import ./helpers { at }
 
 type Ports = Damper<Int, Text>
@@ -36,6 +36,10 @@ fn unheld(points: F64) -> Penalty { Penalty { ..nothing, points } }
 
 fn switch_points(ports: Ports) -> F64 {
   ports.parent_penalty("switch")?.points else panic("the switch has ports")
+}
+
+fn is_released_near(ports: Ports, port: Int, elapsed: Duration) -> Bool {
+  ports.status(port)?.release_at is some(time) and at(elapsed - 50ms) <= time <= at(elapsed + 50ms)
 }
 
 fn quorum(ports: Ports) -> Int { ports.parent_quorum("switch").quorum }
@@ -99,7 +103,7 @@ test "eleven ports of 48 pay for themselves, and a twelfth makes it the switch's
   outages(edit ports, 12, 12, 2, 10s)
   expect ports.parent_penalty("switch") == held and each_has(ports, 1, 48, nothing)
   for port in 1..=11 { expect ports.published(port) == :up }
-  expect ports.status(12)?.release_at is some(time) and at(154.85s) <= time <= at(154.95s)
+  expect is_released_near(ports, 12, 154.9s)
 }
 
 test "ports that never came up don't raise the quorum" {
@@ -153,4 +157,56 @@ test "a port that begins a wave after the quorum drops still has its earlier cha
   expect switch_points(ports) == 2000.0 and each_has(ports, 1, 1, unheld(2000.0))
   outages(edit ports, 2, 2, 1, 10s)
   expect switch_points(ports) == 4000.0 and each_has(ports, 1, 2, nothing)
+}
+
+test "raising a quorum closes no wave and ends no hold" {
+  var ports = switch_with(48)
+  outages(edit ports, 1, 12, 2, 10s)
+  before = ports.status(12)
+  ports.set_quorum("switch", 100)
+  expect ports.status(12) == before and ports.next_release() == before?.release_at
+  outages(edit ports, 13, 13, 1, 11s)
+  expect each_has(ports, 13, 13, nothing) and is_released_near(ports, 13, 154.9s)
+}
+
+test "lowering a quorum charges nobody, and the next wave refunds every port that's counting" {
+  var ports = switch_with(48)
+  report(edit ports, 1, 5, :down, 10s)
+  ports.set_quorum("switch", 2)
+  expect switch_points(ports) == 0.0 and each_has(ports, 1, 5, unheld(1000.0))
+  report(edit ports, 6, 6, :down, 11s)
+  expect switch_points(ports) == 1000.0 and each_has(ports, 1, 6, nothing)
+  expect ports.clear_quorum("switch")
+  expect ports.parent_quorum("switch") == ParentQuorum { in_service: 48, quorum: 12, is_own: false }
+  expect not ports.clear_quorum("switch")
+}
+
+test "one change begins one wave, however many the ports that are counting could make" {
+  var ports = switch_with(48)
+  outages(edit ports, 1, 5, 3, 10s)
+  ports.set_quorum("switch", 2)
+  report(edit ports, 6, 6, :down, 10s)
+  expect switch_points(ports) == 1000.0
+  for port in 1..=5 { expect ports.status(port)?.penalty.points == 5000.0 }
+}
+
+test "a switch's own quorum can come before its ports, and outlasts them" {
+  own = ParentQuorum { in_service: 0, quorum: 2, is_own: true }
+  var ports = switch_with(0)
+  ports.set_quorum("switch", 2)
+  expect ports.parent_quorum("switch") == own and ports.parent_penalty("switch") is none
+  report(edit ports, 1, 2, :up, 0s)
+  report(edit ports, 1, 2, :down, 10s)
+  expect switch_points(ports) == 1000.0 and each_has(ports, 1, 2, nothing)
+  for port in 1..=2 { ports.forget(port) }
+  expect ports.set_quorum("switch", each(1, 0, Int.min_value())) fails :quorum
+  expect ports.parent_quorum("switch") == own and ports.parent_penalty("switch") is none
+}
+
+test "a switch's own quorum can be replaced, and is no other switch's" {
+  var ports = switch_with(48)
+  for own in [2, Int.max_value()] { ports.set_quorum("switch", own) }
+  report(edit ports, 1, 48, :down, 10s)
+  expect switch_points(ports) == 0.0 and each_has(ports, 1, 48, unheld(1000.0))
+  expect ports.parent_quorum("other") == ParentQuorum { in_service: 0, quorum: 3, is_own: false }
 }
