@@ -9,6 +9,10 @@ const key_count = 5
 type SmallKey = Int where 0 <= it < key_count
 type SmallParent = Int where 0 <= it <= 1
 type Quorum = Int where 2 <= it <= 3
+type AnyQuorum = Int where 2 <= it <= key_count + 1
+
+// Where the quorum of parent 0 comes from.
+type Source = policy | share | own
 
 // In seconds, so it may be inside the window or beyond it.
 type Gap = Int where 0 <= it <= 3
@@ -24,9 +28,15 @@ type Ledger {
 
 // Nothing decays, so points count charges. Each parent has a key that stays, so it's never
 // forgotten.
-fn Ledger.new(quorum: Int) -> Ledger {
-  policy = Policy { penalty: 1, half_life: Duration.from_ms(Int.max_value()), quorum }
-  var damper = Damper<Int, Int>.new(policy)
+fn Ledger.new(quorum: Int, source: Source) -> Ledger {
+  plain = Policy { penalty: 1, half_life: Duration.from_ms(Int.max_value()), idle_after: 0s }
+  var damper = Damper<Int, Int>.new(match source {
+    :policy => Policy { ..plain, quorum }
+    :share => Policy { ..plain, quorum: 2, share: 100 * quorum / (key_count + 1) }
+    :own => Policy { ..plain, share: 100 }
+  })
+
+  if source == :own { damper.set_quorum(0, quorum) }
   for parent in 0..=1 { _ = damper.report(key_count + parent, parent, :up, at(0s)) }
   for key in 0..key_count { _ = damper.report(key, 0, :up, at(0s)) }
   Ledger { damper }
@@ -55,9 +65,10 @@ fn Ledger.beyond_waves(self, key: Int) -> Int {
 
 test "a key gets at most one free change for each that a parent pays for" (
   quorum: Quorum,
+  source: Source,
   reports: List<(SmallKey, SmallParent?, State, Gap)>,
 ) {
-  var ledger = Ledger.new(quorum)
+  var ledger = Ledger.new(quorum, source)
 
   // The drawn reports are made three times, so that a way to go unpaid is used again and again.
   for (key, parent, state, gap) in reports + reports + reports {
@@ -69,15 +80,34 @@ test "a key gets at most one free change for each that a parent pays for" (
 
 test "in one window, a parent pays for what a quorum have each done, and a key for the rest" (
   quorum: Quorum,
+  source: Source,
   turns: List<SmallKey>,
 ) {
-  var ledger = Ledger.new(quorum)
+  var ledger = Ledger.new(quorum, source)
   for key in turns {
     ledger.clock += ledger.damper.policy.window / turns.size
     ledger.report(key, 0, if ledger.damper.status(key)?.reported == :up { :down } else { :up })
     for state in State.all {
       counts = List.filled_by(key_count, sibling => ledger.change_count(sibling, state))
       expect ledger.wave_count(state) == counts.sorted()[key_count - quorum]
+    }
+
+    for sibling in 0..key_count {
+      expect charges(ledger.damper.status(sibling)?.penalty) == ledger.beyond_waves(sibling)
+    }
+  }
+}
+
+test "however its quorum changes, a parent never pays for what one key alone has done" (
+  turns: List<(SmallKey, AnyQuorum)>,
+) {
+  var ledger = Ledger.new(2, :own)
+  for (key, quorum) in turns + turns + turns {
+    ledger.damper.set_quorum(0, quorum)
+    ledger.report(key, 0, if ledger.damper.status(key)?.reported == :up { :down } else { :up })
+    for state in State.all {
+      counts = List.filled_by(key_count, sibling => ledger.change_count(sibling, state))
+      expect ledger.wave_count(state) <= counts.sorted()[key_count - 2]
     }
 
     for sibling in 0..key_count {
