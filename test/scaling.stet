@@ -35,11 +35,17 @@ fn time(job: Job, policy: Policy) -> Duration {
 fn main() -> u8 {
   limit = time(:outages, Policy {}) * 20 + 1s
   for job in Job.all {
-    for quorum in [3, key_count / 2, key_count, Int.max_value()] {
+    for (quorum, share) in [
+      (3, 0),
+      (key_count / 2, 0),
+      (key_count, 0),
+      (Int.max_value(), 0),
+      (3, 50),
+    ] {
       for window in [0s, 2s, 1h] {
-        taken = time(job, Policy { quorum, window })
+        taken = time(job, Policy { quorum, share, window })
         if taken <= limit { continue }
-        Console.print("{job} took {taken} with a quorum of {quorum} and a window of {window}")
+        Console.print("{job} took {taken} with quorum {quorum}, share {share} and window {window}")
         Console.print("The limit is {limit}.")
         return 1
       }

@@ -1,6 +1,7 @@
 // Switches of different sizes, and the quorums that they get.
 
 import damper { Damper, ParentQuorum, Penalty, Policy, State }
+import sim
 import ./helpers { at }
 
 type Ports = Damper<Int, Text>
@@ -209,4 +210,18 @@ test "a switch's own quorum can be replaced, and is no other switch's" {
   report(edit ports, 1, 48, :down, 10s)
   expect switch_points(ports) == 0.0 and each_has(ports, 1, 48, unheld(1000.0))
   expect ports.parent_quorum("other") == ParentQuorum { in_service: 0, quorum: 3, is_own: false }
+}
+
+test "switches that come and go leave nothing behind" {
+  var ports = switch_with(1, Policy { idle_after: 1000h }), sizes = List<Int>()
+  for round in 1000..1200 {
+    name = "switch {round}"
+    ports.set_quorum(name, 2)
+    for state in [State.up, :down] { _ = ports.report(round, name, state, at(round * 1s)) }
+    ports.forget(round)
+    ports.clear_quorum(name)
+    sizes.push(sim.bytes_allocated(() => _ = copy ports))
+  }
+
+  expect sizes.last() == sizes.first()
 }

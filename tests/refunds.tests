@@ -106,7 +106,7 @@ test "a port that moves or is forgotten doesn't bring its outages back with it" 
 test "a port that flaps for days needs no more memory than it did after ten minutes" {
   // Its siblings match none of its outages, or every third one.
   is_matched = each(false, true)
-  var ports = switch_with(3)
+  var ports = switch_with(3, each(Policy {}, Policy { share: 100, idle_after: 1000h }))
   flap_during(edit ports, 0s, 10m, 500ms, is_matched)
   early = sim.bytes_allocated(() => _ = copy ports)
   flap_during(edit ports, 10m, 72h, 1m, is_matched)
