@@ -21,7 +21,7 @@ import ./src/parents { Parents }
 import ./src/policy as policies
 import ./src/room { out_of_room }
 import ./src/schedule { Place, Schedule, Wait }
-import ./src/service { Service }
+import ./src/service { Post, Service, post_under }
 import ./src/timers { Timer }
 import ./src/waves { Verdict }
 
@@ -56,7 +56,7 @@ pub type Damper<K: Key + Copy + Owned, P: Key + Copy + Owned> {
   keys: Map<K, Entry<P>>,
   parents: Parents<K, P>,
   schedule: Schedule<K, P>,
-  service: Service<P>,
+  service: Service<K, P>,
 
   // These aren't in `parents`, since they outlast a parent's keys.
   own_quorums: Map<P, Int>,
@@ -87,13 +87,26 @@ pub type Damper<K: Key + Copy + Owned, P: Key + Copy + Owned> {
   claim every _, entry in @keys {
     max(entry.last_wave(:down), entry.last_wave(:up)) <= @parents.newest_wave
   }
+
+  // Each parent's count is of just its keys that are in service.
+  claim @service.is_valid() and every key: K {
+    @service.post(key)
+      == if @keys.get(key) is some(entry) { post_for(entry, @now, @policy) } else { none }
+  }
+  claim every _, entry in @keys { entry.phase == :down or entry.fall is none }
+  claim every _, quorum in @own_quorums { quorum >= 2 }
   claim every pub method { @policy == old @policy }
+  claim every pub method except [set_quorum, clear_quorum] {
+    identical(@own_quorums, old @own_quorums)
+  }
 
 pub fn Damper.new(policy: Policy = Policy {}) -> Damper<K, P> fails PolicyError {
   claim never panics
   claim succeeds == policy.is_valid()
   claim if succeeds {
-    result.policy == policy and every key: K { result.reported(key) is none }
+    result.policy == policy
+      and result.own_quorums.is_empty()
+      and every key: K { result.reported(key) is none }
   }
 
   policies.check(policy)
@@ -149,6 +162,10 @@ pub fn Damper.report(edit self, key: K, parent: P?, state: State, now: Monotonic
     }
   }
 
+  // Only a key's own fall starts the time for which it stays in service.
+  claim @keeps_falls(old self, but: key)
+  claim @fell_at(key) == @fall_after_report(old self, key, state)
+
   @move_clock(now)
 
   // The report is recorded before anything is released, so that an overdue recovery isn't
@@ -177,6 +194,7 @@ pub fn Damper.advance(edit self, now: MonotonicTime) -> Update<K> {
   claim @released_on_time(old self)
   claim @charges_nobody(old self) and @remembers_waves(old self)
   claim every key: K { @parent(key) == (old self).parent(key) }
+  claim @keeps_falls(old self, but: none)
 
   @move_clock(now)
   changes = @release_due()
@@ -239,7 +257,14 @@ pub fn Damper.parent_penalty(self, parent: P) -> Penalty? {
 // A parent's quorum as of the latest `report` or `advance`, even if it has no keys.
 pub fn Damper.parent_quorum(self, parent: P) -> ParentQuorum {
   claim never panics
+  claim result.in_service == @keys_in_service(parent).size()
+  claim result.is_own == @own_quorums.has(parent) and result.quorum >= 2
+  claim match @own_quorums.get(parent) {
+    some(own) => result.quorum == own
+    none => @policy.gives_quorum(result.in_service, result.quorum)
+  }
 
+  prove @keys_in_service(parent) == @service.keys_of(parent)
   ParentQuorum {
     in_service: @service.count(parent),
     quorum: quorum_of(parent, @own_quorums, @service, @policy),
@@ -252,6 +277,8 @@ pub fn Damper.parent_quorum(self, parent: P) -> ParentQuorum {
 // the next change, so there's nothing to publish and no release time moves.
 pub fn Damper.set_quorum(edit self, parent: P, quorum: Int) fails PolicyError {
   claim never panics
+  claim succeeds == (quorum >= 2) and @changes_only_quorum(old self, parent)
+  claim @own_quorums.get(parent) == if succeeds { quorum } else { (old @own_quorums).get(parent) }
 
   if quorum < 2 { fail :quorum }
   @own_quorums[parent] = quorum
@@ -260,6 +287,8 @@ pub fn Damper.set_quorum(edit self, parent: P, quorum: Int) fails PolicyError {
 // Takes back a parent's own quorum, and returns false if it had none.
 pub fn Damper.clear_quorum(edit self, parent: P) -> ignorable Bool {
   claim never panics
+  claim result == (old @own_quorums).has(parent) and not @own_quorums.has(parent)
+  claim @changes_only_quorum(old self, parent)
 
   @own_quorums.swap_remove(parent) is not none
 }
@@ -281,11 +310,15 @@ pub fn Damper.forget(edit self, key: K) -> ignorable Bool {
   entry = @keys.swap_remove(key) else return false
   @schedule.remove(key, entry.parent)
   @parents.leave(key, entry.parent)
-  if entry.is_in_service(@now, @policy) { @service.remove(entry.parent, entry.fall) }
+  if entry.is_in_service(@now, @policy) { @service.remove(key, entry.parent, entry.fall) }
+
   true
 }
 
 fn Damper.move_clock(edit self, now: MonotonicTime) {
+  claim never panics
+  claim @now == max(old @now, now)
+
   @now = max(@now, now)
   @service.remove_idle(@now, policies.service_after_fall(@policy))
 }
@@ -303,11 +336,13 @@ fn Damper.record(edit self, key: K, parent: P?, state: State) {
 
   claim every other: K { other == key or @parent(other) == (old self).parent(other) }
   claim @charges_report(old self, key, parent, state) and @remembers_waves(old self)
+  claim @keeps_falls(old self, but: key)
+  claim @fell_at(key) == @fall_after_report(old self, key, state)
 
   if not @keys.has(key) {
     @keys[key] = Entry.new(parent, state, @now)
     @parents.join(key, parent)
-    if state == :up { _ = @service.add(parent, fell_at: none) }
+    if state == :up { _ = @service.add(key, parent, fell_at: none) }
     return
   }
 
@@ -336,9 +371,14 @@ fn Damper.flip(edit self, key: K, state: State) {
   }
 
   claim @charges_change(old self, key, @parent(key), state) and @remembers_waves(old self)
+  claim @keeps_falls(old self, but: key)
+  claim @fell_at(key) == if state == :down { @now } else { none }
 
   verdict = @turn(key, state)
+  prove @remembers_waves(old self)
+  spec turned = self
   if verdict is :began(wave, siblings) { @refund(siblings, state, wave) }
+  prove @remembers_waves(turned)
 
   prove if verdict is :began(_, _) and @parent(key) is some(name) {
     @begins_wave(old self, key, name, state)
@@ -361,6 +401,7 @@ fn Damper.turn(edit self, key: K, state: State) -> Verdict<K> {
     @last_wave(key, to) == if to == state { result.wave() else last } else { last }
   }
 
+  claim @fell_at(key) == if state == :down { @now } else { none }
   claim @keeps_other_keys(old self, key)
   claim if result is :began(_, siblings) {
     not siblings.has(key) and @can_refund_each(siblings, state)
@@ -375,8 +416,9 @@ fn Damper.turn(edit self, key: K, state: State) -> Verdict<K> {
   }
 
   edit entry = known(edit @keys, key)
-  if entry.is_in_service(@now, @policy) { @service.remove(entry.parent, entry.fall) }
-  fall = @service.add(entry.parent, fell_at: if state == :down { @now } else { none })
+  if entry.is_in_service(@now, @policy) { @service.remove(key, entry.parent, entry.fall) }
+
+  fall = @service.add(key, entry.parent, fell_at: if state == :down { @now } else { none })
   quorum = quorum_of(entry.parent, @own_quorums, @service, @policy)
   verdict = @parents.judge(key, entry.parent, state, entry.last_wave(state), quorum, @now, @policy)
   if verdict is :began(_, _) {
@@ -389,12 +431,16 @@ fn Damper.turn(edit self, key: K, state: State) -> Verdict<K> {
 }
 
 // A key that has no parent is in no wave, whatever this returns for it.
-fn quorum_of<P: Key + Copy + Owned>(
+fn quorum_of<K: Key + Copy + Owned, P: Key + Copy + Owned>(
   parent: P?,
   own_quorums: Map<P, Int>,
-  service: Service<P>,
+  service: Service<K, P>,
   policy: Policy,
 ) -> Int {
+  proved require policy.is_valid()
+
+  claim never panics
+
   name = parent else return policy.quorum
   own_quorums.get(name) else policies.quorum_for(policy, service.count(name))
 }
@@ -426,6 +472,7 @@ fn Damper.refund_key(edit self, key: K, state: State, wave: WaveNumber) {
 
   claim @keeps_other_keys(old self, key) and @keeps_parents(old self)
   claim @parents.adds_no_suspect(old @parents, but: (key, state))
+  claim @fell_at(key) == (old self).fell_at(key)
 
   edit entry = known(edit @keys, key)
   if not entry.refund(state, wave, @policy) {
@@ -489,7 +536,7 @@ fn Damper.release_due(edit self) -> List<Change<K>> {
   claim every key: K { @quiet_since(key) == (old self).quiet_since(key) }
   claim @released_on_time(old self)
   claim every change in result { @may_recover(change.key) }
-  claim @keeps_last_waves(old self)
+  claim @keeps_last_waves(old self) and @keeps_falls(old self, but: none)
   claim every key: K {
     identical(@account(key), (old self).account(key)) and @parent(key) == (old self).parent(key)
   }
@@ -499,6 +546,7 @@ fn Damper.release_due(edit self) -> List<Change<K>> {
     decreases @schedule.size()
     invariant every key: K { @reported(key) == (old self).reported(key) }
     invariant every change in changes { change.state == :up }
+    invariant @keeps_falls(old self, but: none)
     invariant lists_the_news(changes, old self, self)
     invariant every key: K { @quiet_since(key) == (old self).quiet_since(key) }
     invariant every key: K {
@@ -533,7 +581,7 @@ fn Damper.release(edit self, key: K) {
   claim @standing(key) is some((:up, since)) and (old self).standing(key) == (Phase.withheld, since)
   claim identical(@account(key), (old self).account(key)) and @parent(key) == (old self).parent(key)
   claim @keeps_other_keys(old self, key) and @schedule.size() < (old @schedule).size()
-  claim @keeps_last_waves(old self)
+  claim @keeps_last_waves(old self) and @keeps_falls(old self, but: none)
 
   edit entry = known(edit @keys, key)
   entry.release()
@@ -546,7 +594,7 @@ fn Damper.move(edit self, key: K, parent: P?) {
   claim never panics except [out_of_room]
   claim every other: K { @standing(other) == (old self).standing(other) }
   claim @parent(key) == parent and @charges_nobody(old self) and @keeps_last_waves(old self)
-  claim @keeps_other_keys(old self, key)
+  claim @keeps_other_keys(old self, key) and @fell_at(key) == (old self).fell_at(key)
 
   claim every name: P {
     (old self).parent(key) == name or @parents.keeps_waves(old @parents, name)
@@ -558,8 +606,8 @@ fn Damper.move(edit self, key: K, parent: P?) {
   edit entry = known(edit @keys, key)
   var fall = entry.fall
   if entry.is_in_service(@now, @policy) {
-    @service.remove(former, fall)
-    fall = @service.add(parent, fell_at: fall?.0)
+    @service.remove(key, former, fall)
+    fall = @service.add(key, parent, fell_at: fall?.0)
   }
 
   entry.move(parent, fall)

@@ -1,13 +1,16 @@
 // A generic function is proved for the types that it's called with. These calls have the damper
 // proved for Text keys and parents. Users can't import this file.
 
-import ./damper { Damper, Policy, State, Update }
+import ./damper { Damper, ParentQuorum, Policy, State, Update }
 
 type Named = Damper<Text, Text>
 
 pub fn create(policy: Policy) -> Named { Named.new(policy) }
 pub fn advance(edit named: Named, now: MonotonicTime) -> Update<Text> { named.advance(now) }
 pub fn forget(edit named: Named, key: Text) -> Bool { named.forget(key) }
+pub fn parent_quorum(named: Named, parent: Text) -> ParentQuorum { named.parent_quorum(parent) }
+pub fn set_quorum(edit named: Named, parent: Text, quorum: Int) { named.set_quorum(parent, quorum) }
+pub fn clear_quorum(edit named: Named, parent: Text) -> Bool { named.clear_quorum(parent) }
 
 pub fn report(
   edit named: Named,

@@ -109,7 +109,7 @@ pub inline fn Parents.judge(
 
   // A wave takes one change from each sibling, and each is inside the window.
   claim if result is :began(_, _) {
-    every other: K { @suspected_at(parent, state, other) is none }
+    every other: K { other == key or @suspected_at(parent, state, other) is none }
   }
 
   claim if result is :began(_, siblings) {

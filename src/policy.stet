@@ -64,8 +64,21 @@ pub spec fn Policy.is_valid(self) -> Bool {
     and @idle_after >= 0s
 }
 
+// This is the least number that's at least `quorum`, and at least `share` percent of the keys.
+pub spec fn Policy.gives_quorum(self, in_service: Int, quorum: Int) -> Bool {
+  opaque
+
+  claim if result { quorum >= @quorum }
+
+  quorum >= @quorum
+    and quorum * 100 >= in_service * @share
+    and (quorum == @quorum or (quorum - 1) * 100 < in_service * @share)
+}
+
 // The quorum of a parent that has this many keys in service.
-pub fn quorum_for(policy: Policy, in_service: Size) -> Int {
+pub inline fn quorum_for(policy: Policy, in_service: Size) -> Int {
+  claim if policy.is_valid() { policy.gives_quorum(in_service, result) }
+
   if not (0 <= policy.share <= 100) { panic("a damper's policy has been checked") }
   max(policy.quorum, (in_service * policy.share).ceil_div(100))
 }

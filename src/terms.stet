@@ -109,6 +109,65 @@ spec fn place_for<K: Key + Copy + Owned, P: Key + Copy + Owned>(
   Place { parent: entry.parent, wait }
 }
 
+// Which keys are in service, and what quorum that gives their parent.
+
+// When a key fell, or none if it's up or has only ever been reported down.
+spec fn Damper.fell_at(self, key: K) -> MonotonicTime? { (try @keys.get(key)).fall?.0 }
+
+spec fn Damper.keeps_falls(self, before: Damper<K, P>, but: K?) -> Bool {
+  every key: K { but == key or @fell_at(key) == before.fell_at(key) }
+}
+
+spec fn Damper.fall_after_report(
+  self,
+  before: Damper<K, P>,
+  key: K,
+  state: State,
+) -> MonotonicTime? {
+  if state == :up { return none }
+  if before.reported(key) == :up { @now } else { before.fell_at(key) }
+}
+
+// This is worked out without the counts.
+spec fn Damper.is_in_service(self, key: K) -> Bool {
+  @reported(key) == :up
+    or @fell_at(key) is some(time)
+      and (@now - time <= @policy.idle_after or @now - time <= @policy.window)
+}
+
+spec fn Damper.keys_in_service(self, name: P) -> SpecSet<K> {
+  @all_keys().filter(key => @parent(key) == name and @is_in_service(key))
+}
+
+spec fn Damper.all_keys(self) -> SpecSet<K> {
+  opaque
+
+  claim every key: K { result.has(key) == @keys.has(key) }
+
+  SpecSet.of(SpecMap.of(@keys).keys())
+}
+
+// Where `service` should have a key, or none if it's in service for no parent.
+spec fn post_for<P: Key + Copy + Owned>(
+  entry: Entry<P>,
+  now: MonotonicTime,
+  policy: Policy,
+) -> Post<P>? {
+  if entry.is_in_service(now, policy) { post_under(entry.parent, entry.fall) } else { none }
+}
+
+// Nothing differs but this parent's own quorum.
+spec fn Damper.changes_only_quorum(self, before: Damper<K, P>, parent: P) -> Bool {
+  @now == before.now
+    and identical(@keys, before.keys)
+    and identical(@parents, before.parents)
+    and identical(@schedule, before.schedule)
+    and identical(@service, before.service)
+    and every other: P {
+      other == parent or @own_quorums.get(other) == before.own_quorums.get(other)
+    }
+}
+
 // Who pays for a change.
 
 // Compares what `status` and `parent_penalty` show with what they would have shown by now without
@@ -203,6 +262,7 @@ spec fn Damper.refunded(
   @keeps_parents(before) and every key: K {
     @standing(key) == before.standing(key)
       and @parent(key) == before.parent(key)
+      and @fell_at(key) == before.fell_at(key)
       and (siblings.has(key) or identical(@keys.get(key), before.keys.get(key)))
       and identical(
         @account(key),
