@@ -100,6 +100,11 @@ pub type Damper<K: Key + Copy + Owned, P: Key + Copy + Owned> {
     identical(@own_quorums, old @own_quorums)
   }
 
+  // This is true of a new damper and between calls, but not while a wave's keys are being refunded.
+  claim every pub method {
+    if (old self).counts_every_charge() { @counts_every_charge() }
+  }
+
 pub fn Damper.new(policy: Policy = Policy {}) -> Damper<K, P> fails PolicyError {
   claim never panics
   claim succeeds == policy.is_valid()
@@ -108,6 +113,8 @@ pub fn Damper.new(policy: Policy = Policy {}) -> Damper<K, P> fails PolicyError 
       and result.own_quorums.is_empty()
       and every key: K { result.reported(key) is none }
   }
+
+  claim if succeeds { result.counts_every_charge() }
 
   policies.check(policy)
   now = MonotonicTime.distant_past()
@@ -149,6 +156,12 @@ pub fn Damper.report(edit self, key: K, parent: P?, state: State, now: Monotonic
   // A change is charged to its key or to a wave, and never to both. Any other report is free.
   claim @charges_report(old self, key, parent, state)
   claim @shows_one_payer(old self, key, parent)
+  claim if (old self).counts_every_charge()
+      and parent is some(name)
+      and (old self).reported(key) is some(was)
+      and was != state {
+    @blames_by_quorum(old self, key, name, state)
+  }
 
   // A change joins only a wave that's later than its key's last, so no key is in a wave twice.
   claim @remembers_waves(old self)
@@ -311,7 +324,6 @@ pub fn Damper.forget(edit self, key: K) -> ignorable Bool {
   @schedule.remove(key, entry.parent)
   @parents.leave(key, entry.parent)
   if entry.is_in_service(@now, @policy) { @service.remove(key, entry.parent, entry.fall) }
-
   true
 }
 
@@ -338,6 +350,13 @@ fn Damper.record(edit self, key: K, parent: P?, state: State) {
   claim @charges_report(old self, key, parent, state) and @remembers_waves(old self)
   claim @keeps_falls(old self, but: key)
   claim @fell_at(key) == @fall_after_report(old self, key, state)
+  claim if (old self).counts_every_charge() { @counts_every_charge() }
+  claim if (old self).counts_every_charge()
+      and parent is some(name)
+      and (old self).reported(key) is some(was)
+      and was != state {
+    @blames_by_quorum(old self, key, name, state)
+  }
 
   if not @keys.has(key) {
     @keys[key] = Entry.new(parent, state, @now)
@@ -351,6 +370,9 @@ fn Damper.record(edit self, key: K, parent: P?, state: State) {
   if known(@keys, key).phase.reported != state { @flip(key, state) }
   proof if moved.reported(key) != state {
     charges_after_move(old self, moved, self, key, parent, state)
+    if (old self).counts_every_charge() and parent is some(name) {
+      blames_after_move(old self, moved, self, key, name, state)
+    }
   }
 }
 
@@ -373,6 +395,10 @@ fn Damper.flip(edit self, key: K, state: State) {
   claim @charges_change(old self, key, @parent(key), state) and @remembers_waves(old self)
   claim @keeps_falls(old self, but: key)
   claim @fell_at(key) == if state == :down { @now } else { none }
+  claim if (old self).counts_every_charge() { @counts_every_charge() }
+  claim if (old self).counts_every_charge() and @parent(key) is some(name) {
+    @blames_by_quorum(old self, key, name, state)
+  }
 
   verdict = @turn(key, state)
   prove @remembers_waves(old self)
@@ -415,9 +441,26 @@ fn Damper.turn(edit self, key: K, state: State) -> Verdict<K> {
       and @keeps_parent_accounts(old self, but: name)
   }
 
+  claim if (old self).counts_every_charge() {
+    if result is :began(_, siblings) {
+      @counts_charges_but(siblings, state)
+    } else {
+      @counts_every_charge()
+    }
+  }
+
+  claim if (old self).counts_every_charge() and @parent(key) is some(name) {
+    @blames_by_quorum(old self, key, name, state)
+  }
+
+  prove if @counts_every_charge() and @parent(key) is some(name) {
+    @counting_keys(name, state, @now).with_key(key)
+      == @parents.recent_keys(name, state, @now, @policy).with_key(key)
+  }
+
+  // The change is judged by its parent's quorum with the key in its new state, and so in service.
   edit entry = known(edit @keys, key)
   if entry.is_in_service(@now, @policy) { @service.remove(key, entry.parent, entry.fall) }
-
   fall = @service.add(key, entry.parent, fell_at: if state == :down { @now } else { none })
   quorum = quorum_of(entry.parent, @own_quorums, @service, @policy)
   verdict = @parents.judge(key, entry.parent, state, entry.last_wave(state), quorum, @now, @policy)
@@ -426,6 +469,11 @@ fn Damper.turn(edit self, key: K, state: State) -> Verdict<K> {
   }
 
   entry.flip(verdict.wave(), fall, @now, @policy)
+  prove @service.post(key) == post_for(entry, @now, @policy)
+  prove every other: K {
+    other == key or @service.post(other) == (old @service).post(other)
+  }
+
   reschedule(edit @schedule, key, entry, @parents, @policy)
   verdict
 }
@@ -450,10 +498,14 @@ fn Damper.refund(edit self, siblings: [K], state: State, wave: WaveNumber) {
 
   claim never panics except [out_of_room]
   claim @refunded(old self, siblings, state, wave)
+  claim if (old self).counts_charges_but(siblings, state) { @counts_every_charge() }
 
   for index, sibling in siblings {
     invariant @refunded(old self, siblings[..index], state, wave)
     invariant every later in index..siblings.size { @can_refund(siblings[later], state) }
+    invariant if (old self).counts_charges_but(siblings, state) {
+      @counts_charges_but(siblings[index..], state)
+    }
 
     @refund_key(sibling, state, wave)
   }
@@ -473,6 +525,12 @@ fn Damper.refund_key(edit self, key: K, state: State, wave: WaveNumber) {
   claim @keeps_other_keys(old self, key) and @keeps_parents(old self)
   claim @parents.adds_no_suspect(old @parents, but: (key, state))
   claim @fell_at(key) == (old self).fell_at(key)
+  claim @counts_charge(key, state)
+  claim every other: K {
+    every to: State {
+      if (old self).counts_charge(other, to) { @counts_charge(other, to) }
+    }
+  }
 
   edit entry = known(edit @keys, key)
   if not entry.refund(state, wave, @policy) {
@@ -541,12 +599,15 @@ fn Damper.release_due(edit self) -> List<Change<K>> {
     identical(@account(key), (old self).account(key)) and @parent(key) == (old self).parent(key)
   }
 
+  claim if (old self).counts_every_charge() { @counts_every_charge() }
+
   var changes = List<Change<K>>()
   while @first_release() is some(timer) and timer.time <= @now {
     decreases @schedule.size()
     invariant every key: K { @reported(key) == (old self).reported(key) }
     invariant every change in changes { change.state == :up }
     invariant @keeps_falls(old self, but: none)
+    invariant if (old self).counts_every_charge() { @counts_every_charge() }
     invariant lists_the_news(changes, old self, self)
     invariant every key: K { @quiet_since(key) == (old self).quiet_since(key) }
     invariant every key: K {
@@ -582,6 +643,7 @@ fn Damper.release(edit self, key: K) {
   claim identical(@account(key), (old self).account(key)) and @parent(key) == (old self).parent(key)
   claim @keeps_other_keys(old self, key) and @schedule.size() < (old @schedule).size()
   claim @keeps_last_waves(old self) and @keeps_falls(old self, but: none)
+  claim if (old self).counts_every_charge() { @counts_every_charge() }
 
   edit entry = known(edit @keys, key)
   entry.release()
@@ -599,6 +661,8 @@ fn Damper.move(edit self, key: K, parent: P?) {
   claim every name: P {
     (old self).parent(key) == name or @parents.keeps_waves(old @parents, name)
   }
+
+  claim if (old self).counts_every_charge() { @counts_every_charge() }
 
   former = known(@keys, key).parent
   leave(edit @parents, key, former)

@@ -59,7 +59,7 @@ pub fn Entry.next_refund(self, state: State) -> MonotonicTime? {
 }
 
 // Records a change to the other state, which is charged unless it's in a wave. A recovery is
-// withheld until `release` is called.
+// withheld until `release` is called. `fall` is what `Service.add` returned for the new state.
 pub fn Entry.flip(edit self, wave: WaveNumber?, fall: Fall?, now: MonotonicTime, policy: Policy) {
   spec is_charged = wave is none
 
@@ -80,6 +80,12 @@ pub fn Entry.flip(edit self, wave: WaveNumber?, fall: Fall?, now: MonotonicTime,
       if (old self).refund_time(state) is some(time) and now - time <= policy.window {
         @refund_time(state) == time
       }
+    }
+  }
+
+  claim every state: State {
+    if not (is_charged and state == @phase.reported) and @refund_time(state) is some(time) {
+      (old self).refund_time(state) == time
     }
   }
 
@@ -184,6 +190,7 @@ fn Entry.refundable(self, state: State) -> edit Deque<MonotonicTime> {
 
 fn drop_older_than(edit times: Deque<MonotonicTime>, age: Duration, now: MonotonicTime) {
   claim keeps_recent(times, old times, age, now)
+  claim times.is_empty() or times.last() == (old times).last()
 
   for _ in 0..times.size {
     oldest = times.first() else return

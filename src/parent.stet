@@ -86,3 +86,20 @@ pub spec fn Parent.suspected_at(self, state: State, key: K) -> MonotonicTime? {
 pub spec fn Parent.has_wave(self, state: State, wave: WaveNumber) -> Bool {
   if state == :down { @falls.has(wave) } else { @recoveries.has(wave) }
 }
+
+pub spec fn Parent.last_joined_at(self, state: State, wave: WaveNumber) -> MonotonicTime? {
+  if state == :down { @falls.last_joined_at(wave) } else { @recoveries.last_joined_at(wave) }
+}
+
+pub spec fn Parent.recent_keys(
+  self,
+  state: State,
+  now: MonotonicTime,
+  policy: Policy,
+) -> SpecSet<K> {
+  if state == :down {
+    @falls.recent_keys(now, policy)
+  } else {
+    @recoveries.recent_keys(now, policy)
+  }
+}

@@ -55,7 +55,7 @@ pub fn Parents.join(edit self, key: K, parent: P?) {
   }
 
   claim every name: P { @keeps_waves(old self, name) }
-  claim @adds_no_suspect(old self, but: none)
+  claim @adds_no_suspect(old self, but: none) and (old self).adds_no_suspect(self, but: none)
   claim if (old self).is_valid() and parent is some(name) and not (old self).has(name, key) {
     every state: State { @suspected_at(parent, state, key) is none }
   }
@@ -80,6 +80,16 @@ pub inline fn Parents.leave(edit self, key: K, parent: P?) {
 
   claim every name: P { parent == name or @keeps_waves(old self, name) }
   claim @adds_no_suspect(old self, but: none)
+  claim if (old self).fits(key, parent) {
+    every name: P? {
+      every state: State {
+        every other: K {
+          other == key
+            or @suspected_at(name, state, other) == (old self).suspected_at(name, state, other)
+        }
+      }
+    }
+  }
 
   name = parent else return
   edit former = @known(name)
@@ -127,6 +137,30 @@ pub inline fn Parents.judge(
     if result is :alone { time == now } else { (old self).suspected_at(parent, state, key) == time }
   }
 
+  // Any other change that's inside the window goes on counting.
+  claim if result is :alone and parent is not none { @suspected_at(parent, state, key) == now }
+  claim every name: P? {
+    every to: State {
+      every other: K {
+        if (old self).suspected_at(name, to, other) is some(time) and now - time <= policy.window {
+          is_replaced = match result {
+            :alone => other == key
+            :joined(_) => false
+            :began(_, siblings) => siblings.has(other)
+          }
+
+          (name == parent and to == state and is_replaced) or @suspected_at(name, to, other) == time
+        }
+      }
+    }
+  }
+
+  claim if parent is some(name) {
+    (result is :began(_, _))
+      == (not (old self).can_join(name, state, last_wave, now, policy)
+        and (old self).recent_keys(name, state, now, policy).with_key(key).size() >= quorum)
+  }
+
   // A parent is charged once if a wave begins, and otherwise no parent is.
   claim every name: P {
     if parent == name and result is :began(_, _) {
@@ -168,6 +202,7 @@ pub inline fn Parents.suspect(edit self, key: K, parent: P?, state: State, time:
   }
 
   claim @adds_no_suspect(old self, but: (key, state))
+  claim (old self).adds_no_suspect(self, but: (key, state))
   claim parent is none or @suspected_at(parent, state, key) == time
 
   if parent is some(name) { @known(name).suspect(key, state, time) }
@@ -219,8 +254,46 @@ pub spec fn Parents.keeps_waves(self, before: Parents<K, P>, name: P) -> Bool {
   every state: State {
     every wave: WaveNumber {
       @has_wave(name, state, wave) == before.has_wave(name, state, wave)
+        and @last_joined_at(name, state, wave) == before.last_joined_at(name, state, wave)
     }
   }
+}
+
+spec fn Parents.last_joined_at(self, name: P, state: State, wave: WaveNumber) -> MonotonicTime? {
+  (try @by_name.get(name)).last_joined_at(state, wave)
+}
+
+// A wave that's later than `last_wave` is open.
+pub spec fn Parents.can_join(
+  self,
+  name: P,
+  state: State,
+  last_wave: WaveNumber,
+  now: MonotonicTime,
+  policy: Policy,
+) -> Bool {
+  any wave: WaveNumber {
+    wave > last_wave
+      and @last_joined_at(name, state, wave) is some(time)
+      and now - time <= policy.window
+  }
+}
+
+pub spec fn Parents.recent_keys(
+  self,
+  name: P,
+  state: State,
+  now: MonotonicTime,
+  policy: Policy,
+) -> SpecSet<K> {
+  opaque
+
+  claim every key: K {
+    result.has(key)
+      == (@suspected_at(name, state, key) is some(time) and now - time <= policy.window)
+  }
+
+  @by_name.get(name)?.recent_keys(state, now, policy) else SpecSet<K>()
 }
 
 // The time of the change by which a key counts toward a wave, if the window hasn't passed.

@@ -111,6 +111,7 @@ pub fn Service.remove_idle(edit self, now: MonotonicTime, limit: Duration) {
   }
 }
 
+// Takes the key that has this fall out of service. Only the proofs know which key that is.
 fn Service.remove_owner(edit self, fall: Fall) {
   claim never panics
   claim if (old @falls).has(fall) { @falls.size < old @falls.size }

@@ -246,6 +246,46 @@ spec fn Damper.begins_wave(self, before: Damper<K, P>, key: K, name: P, state: S
     }
 }
 
+// The parent is charged just when the change joins no open wave and, counting it, at least the
+// parent's quorum of keys have a change to this state that counts toward a wave.
+spec fn Damper.blames_by_quorum(self, before: Damper<K, P>, key: K, name: P, state: State) -> Bool {
+  can_join = before.parents.can_join(name, state, before.last_wave(key, state), @now, @policy)
+  counting = before.counting_keys(name, state, @now).with_key(key)
+  is_due = not can_join and counting.size() >= @parent_quorum(name).quorum
+  identical(@parent_account(name), before.parent_account(name).charged_if(is_due, @now, @policy))
+}
+
+// This is worked out from the keys' own charges, and not from what their parent remembers.
+spec fn Damper.counting_keys(self, name: P, state: State, now: MonotonicTime) -> SpecSet<K> {
+  opaque
+
+  claim every key: K {
+    result.has(key) == (@parent(key) == name and @has_recent_charge(key, state, now))
+  }
+
+  @all_keys().filter(key => @parent(key) == name and @has_recent_charge(key, state, now))
+}
+
+// Each key's parent knows of the charge that the next wave would refund.
+spec fn Damper.counts_every_charge(self) -> Bool {
+  every key: K {
+    every state: State { @counts_charge(key, state) }
+  }
+}
+
+spec fn Damper.counts_charge(self, key: K, state: State) -> Bool {
+  if @parent(key) is not none and @has_recent_charge(key, state, @now) {
+    @parents.suspected_at(@parent(key), state, key) == @keys.get(key)?.refund_time(state)
+  }
+}
+
+// The same, apart from these keys' changes to this state, which a wave has taken.
+spec fn Damper.counts_charges_but(self, taken: [K], state: State) -> Bool {
+  every key: K {
+    every to: State { (to == state and taken.has(key)) or @counts_charge(key, to) }
+  }
+}
+
 spec fn Damper.charges_nobody(self, before: Damper<K, P>) -> Bool {
   (every key: K { identical(@account(key), before.account(key)) })
     and @keeps_parent_accounts(before, but: none)
@@ -377,4 +417,30 @@ proof fn charges_after_move<K: Key + Copy + Owned, P: Key + Copy + Owned>(
       after.begins_wave(before, key, name, state)
     }
   }
+}
+
+// Nor does a move change which of the new parent's waves are open, or which of its keys count.
+proof fn blames_after_move<K: Key + Copy + Owned, P: Key + Copy + Owned>(
+  before: Damper<K, P>,
+  moved: Damper<K, P>,
+  after: Damper<K, P>,
+  key: K,
+  name: P,
+  state: State,
+) {
+  require moved.policy == before.policy,
+    moved.keeps_last_waves(before),
+    moved.keeps_other_keys(before, key),
+    moved.parents.keeps_waves(before.parents, name),
+    identical(moved.parent_account(name), before.parent_account(name))
+  require after.blames_by_quorum(moved, key, name, state)
+
+  claim after.blames_by_quorum(before, key, name, state)
+
+  last_wave = before.last_wave(key, state)
+  prove moved.last_wave(key, state) == last_wave
+  prove moved.parents.can_join(name, state, last_wave, after.now, after.policy)
+    == before.parents.can_join(name, state, last_wave, after.now, after.policy)
+  prove moved.counting_keys(name, state, after.now).with_key(key)
+    == before.counting_keys(name, state, after.now).with_key(key)
 }

@@ -81,6 +81,15 @@ pub spec fn Timers.is_within(self, key: K, age: Duration, now: MonotonicTime) ->
   @get(key) is some(time) and now - time <= age
 }
 
+pub spec fn Timers.key_set(self) -> SpecSet<K> {
+  opaque
+
+  claim result.size() == @size()
+  claim every key: K { result.has(key) == (@get(key) is not none) }
+
+  SpecSet.of(SpecMap.of(@slots).keys())
+}
+
 // Returns the keys that have timers, earliest first.
 pub fn Timers.keys(self) -> List<K> {
   claim result.size == @size()

@@ -40,6 +40,10 @@ pub spec fn Waves.suspected_at(self, key: K) -> MonotonicTime? { @suspects.get(k
 
 pub spec fn Waves.has(self, wave: WaveNumber) -> Bool { @open.last_joined_at(wave) is not none }
 
+pub spec fn Waves.last_joined_at(self, wave: WaveNumber) -> MonotonicTime? {
+  @open.last_joined_at(wave)
+}
+
 spec fn Waves.is_open(self, wave: WaveNumber, now: MonotonicTime, policy: Policy) -> Bool {
   @open.is_open(wave, now, policy.window)
 }
@@ -47,6 +51,14 @@ spec fn Waves.is_open(self, wave: WaveNumber, now: MonotonicTime, policy: Policy
 // Whether a key changed within the window, and is in no wave.
 spec fn Waves.is_recent(self, key: K, now: MonotonicTime, policy: Policy) -> Bool {
   @suspects.is_within(key, policy.window, now)
+}
+
+pub spec fn Waves.recent_keys(self, now: MonotonicTime, policy: Policy) -> SpecSet<K> {
+  opaque
+
+  claim every key: K { result.has(key) == @is_recent(key, now, policy) }
+
+  @suspects.key_set().filter(key => @is_recent(key, now, policy))
 }
 
 // `last_wave` is the last one that the key was in, and `new_wave` is the number for one that
@@ -87,6 +99,9 @@ pub fn Waves.observe(
       }
   }
 
+  spec counting = (old self).recent_keys(now, policy).with_key(key)
+  claim (result is :began(_, _)) == (not can_join and counting.size() >= quorum)
+
   // A change is suspected until it's in a wave, or the window has passed.
   claim @suspects.get(key) == if result is :alone { some(now) } else { earlier_change }
   claim every other: K {
@@ -123,6 +138,7 @@ pub fn Waves.observe(
 
   earlier = @suspects.get(key)
   @suspects.cancel(key)
+  prove @suspects.key_set().with_key(key) == counting
   if @suspects.size() + 1 < quorum {
     @suspects.set(key, now)
     return :alone
