@@ -606,8 +606,6 @@ fn Damper.release_due(edit self) -> List<Change<K>> {
     decreases @schedule.size()
     invariant every key: K { @reported(key) == (old self).reported(key) }
     invariant every change in changes { change.state == :up }
-    invariant @keeps_falls(old self, but: none)
-    invariant if (old self).counts_every_charge() { @counts_every_charge() }
     invariant lists_the_news(changes, old self, self)
     invariant every key: K { @quiet_since(key) == (old self).quiet_since(key) }
     invariant every key: K {

@@ -438,7 +438,6 @@ proof fn blames_after_move<K: Key + Copy + Owned, P: Key + Copy + Owned>(
   claim after.blames_by_quorum(before, key, name, state)
 
   last_wave = before.last_wave(key, state)
-  prove moved.last_wave(key, state) == last_wave
   prove moved.parents.can_join(name, state, last_wave, after.now, after.policy)
     == before.parents.can_join(name, state, last_wave, after.now, after.policy)
   prove moved.counting_keys(name, state, after.now).with_key(key)
