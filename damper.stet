@@ -402,6 +402,13 @@ fn Damper.flip(edit self, key: K, state: State) {
 
   verdict = @turn(key, state)
   prove @remembers_waves(old self)
+
+  // Without a step for each verdict, the proof of who is charged needs the prover's longest search.
+  prove if verdict is :alone { @charges_key(old self, key) }
+  prove if verdict is :joined(_) {
+    @parent(key) is some(name) and @joins_wave(old self, key, name, state)
+  }
+
   spec turned = self
   if verdict is :began(wave, siblings) { @refund(siblings, state, wave) }
   prove @remembers_waves(turned)
@@ -475,6 +482,12 @@ fn Damper.turn(edit self, key: K, state: State) -> Verdict<K> {
   }
 
   reschedule(edit @schedule, key, entry, @parents, @policy)
+
+  // The proof that every charge still counts is much quicker with this key's taken first.
+  prove every to: State {
+    if (old self).counts_charge(key, to) { @counts_charge(key, to) }
+  }
+
   verdict
 }
 
