@@ -22,6 +22,7 @@ type Zone = east | west
 
 fn main() {
   var ports = Damper<Port, Zone>.new()
+  ports.set_quorum(:east, 2)
   port = Port { host: "a", number: 1 }
   for state in [State.down, :up, :down, :up] {
     _ = ports.report(port, :east, state, Clock.monotonic())
@@ -29,10 +30,12 @@ fn main() {
 
   time = ports.next_release() else panic("the port is withheld")
   Console.print("{ports.advance(time).changes.size} {ports.forget(port)}")
+  Console.print("{ports.parent_quorum(:east).quorum} {ports.clear_quorum(:east)}")
 }
 END
 
 stet release > released.txt 2>&1 || { cat released.txt; exit 1; }
 if grep '^Proved' released.txt; then exit 1; fi
-test "$(out/main)" = "1 true"
+test "$(out/main)" = "1 true
+2 true"
 echo passed
