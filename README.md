@@ -4,7 +4,7 @@ A Stet package that stops flapping links, devices or servers from causing churn.
 
 - Each change adds a penalty that decays. A key that's over the limit has its recovery withheld until it cools. Going down is never withheld.
 - A key that's held again and again cools more slowly each time, until it has behaved for a while.
-- When siblings change together, their parent is charged once in their place. A parent that's over the limit withholds the recovery of any of its keys.
+- When enough siblings change together, their parent is charged once in their place. A parent that's over the limit withholds the recovery of any of its keys.
 - A key that stays quiet is released within `max_hold`, whatever its siblings do. That doesn't end its hold or its parent's, so until both have cooled, its next recovery is withheld too.
 
 ## Using it
@@ -43,13 +43,16 @@ That prints up, down, up and down at once, and the last up three seconds later. 
 | `advance(now)` | Releases the keys that are due, and returns an `Update`. |
 | `next_release()` | Says when to call `advance`. Each `Update` has this too. |
 | `published(key)`, `status(key)`, `parent_penalty(parent)` | Show what was published, and who is charged with what. |
+| `parent_quorum(parent)` | Shows how many keys a parent has `in_service`, its `quorum`, and whether that `is_own`, as of the latest time given. The parent needn't have keys. |
+| `set_quorum(parent, quorum)` | Gives a parent its own quorum, or replaces it. Less than 2 fails with `PolicyError.quorum`, and changes nothing. |
+| `clear_quorum(parent)` | Takes back a parent's own quorum, and returns false if it had none. |
 | `forget(key)` | Drops a key. Keys are kept until you do. |
 
 Publish every change in every `Update`, since a report on one key may release others, and reset your timer after each. Keys have to be unique across parents. The package reads no clock and keeps everything in memory.
 
 All times must come from one monotonic clock. A time that's far in the future is accepted, since it looks like a long quiet spell, and every hold that would have ended by then ends at once. The damper's clock then stands still until yours catches up. Meanwhile no points decay, no hold ends and `max_hold` doesn't start to run. So after one time that's a day ahead, a key that flaps is withheld for that whole day, and then for its hold or `max_hold`. No window passes either, so all of that day's changes can make waves together, and are kept in memory.
 
-A change takes logarithmic time on average, whatever the policy, and a key needs memory for the most changes that it has made in one `window`. One kind of history costs more. A refund has to work through the key's charges that are later than the refunded one, and they pile up if waves keep taking its falls and not its recoveries, or the reverse. That happens when its siblings keep falling under its parent and recovering under another. The work then grows with the square of the number of such waves in one window, so 10,000 took 5 s. Charges that have the same time as the refunded one add nothing to that.
+A change takes logarithmic time on average, whatever the policy. When many keys go out of service together, the next `report` or `advance` does the work for all of them. A key needs memory for the most changes that it has made in one `window`. One kind of history costs more. A refund has to work through the key's charges that are later than the refunded one, and they pile up if waves keep taking its falls and not its recoveries, or the reverse. That happens when its siblings keep falling under its parent and recovering under another, or when the quorum keeps being lowered for one and raised for the other. The work then grows with the square of the number of such waves in one window, so 10,000 took 5 s. Charges that have the same time as the refunded one add nothing to that.
 
 | `Policy` | Default | Meaning |
 |-|-|-|
@@ -60,8 +63,39 @@ A change takes logarithmic time on average, whatever the policy, and a key needs
 | `max_hold` | 10m | The longest that a key is withheld after its own last change. |
 | `max_doublings` | 3 | Each hold after the first doubles the half-life, at most this many times. |
 | `forgive_after` | 1h | This long after a hold ends, the half-life is back to normal. |
-| `quorum` | 3 | How many siblings have to change to the same state to blame their parent. Raise it if a parent has so many keys that this happens by chance. |
+| `quorum` | 3 | How many siblings have to change to the same state to blame their parent, unless `share` asks for more. |
+| `share` | 0 | The percentage of a parent's keys in service that have to change, from 0 to 100. It's rounded up to whole keys. |
 | `window` | 2s | How close together those changes have to be. |
+| `idle_after` | 10m | How long a key stays in service after it falls, unless `window` is longer. |
+
+## Parents of mixed sizes
+
+Among 2,000 lines, three often change together by chance, but a `quorum` that's high enough for them would never blame an 8-port router. So set a `share`, and give any parent that it doesn't suit its own quorum.
+
+```stet
+import flap/damper { Damper, Policy }
+
+fn main() {
+  var ports = Damper<Text, Text>.new(Policy { share: 25 })
+
+  // This node's lines fail by the card, and a card has 64.
+  ports.set_quorum("node2", 64)
+
+  for (parent, size) in [("router", 8), ("switch", 48), ("node1", 2000), ("node2", 2000)] {
+    for port in 1..=size { _ = ports.report("{parent}/{port}", parent, :up, Clock.monotonic()) }
+    shown = ports.parent_quorum(parent)
+    Console.print("{parent} is blamed if {shown.quorum} of {shown.in_service} change together")
+  }
+}
+```
+
+That prints quorums of 3, 12, 500 and 64.
+
+**If a large parent's keys change too slowly for its quorum to be met inside `window`, each pays for itself,** and the parent is never blamed. With the default window, node1 needs 500 changes in 2 s, so a reboot that's reported at 100 lines a second is charged to its lines. If your reports come that slowly, lengthen `window`, or give that parent a lower quorum of its own.
+
+Unused ports don't count. A key is in service while it's reported up, withheld or not, and for `idle_after` or `window` after its latest fall, whichever is longer. One that has only ever been reported down isn't. So when all of a parent's keys have been down for longer than that, its share comes to nothing, and grows again as they recover.
+
+A parent's own quorum overrides both `share` and `quorum`. You can give it before the parent has keys, and it's kept until you call `clear_quorum`, even after the last of them has gone. A new quorum applies from the next change, so there's nothing to publish and no timer to reset.
 
 ## What's proved
 
@@ -73,18 +107,21 @@ These are proved for Text keys and parents, and for every policy that `Damper.ne
 - **Recoveries.** A recovery is published once neither the key nor its parent is holding, or once the key has been quiet for `max_hold`. That's at the first `report` or `advance` when either is true, and never sooner.
 - **Waking.** `next_release` is the earliest time that a withheld key is due, and the one in an `Update` is in the future. An `advance` at that time or later releases a key, and an earlier one releases none. Forgetting a key changes no other key's time.
 - **Holds.** A charge adds `penalty` to the points that are shown. It begins a hold, and counts an offense, just when it leaves them above `limit` and there was no hold already. The exception is the clock's last instant, when nothing is held. A hold's end is worked out from the points and the learned half-life, with no cutoff. That the points are at `release_level` by then is only tested.
-- **One payer.** A report changes what `status` shows of its key's penalty, or what `parent_penalty` shows for its parent, but never both, and by one charge at most. Each change is charged to its key or is in its parent's wave. When a wave begins, the parent pays once, and each sibling in it is refunded. No key is in a wave twice, even if it moves. Nothing else charges or refunds anyone. That waves are found when they should be is only tested, so a damper that never blamed a parent would meet these claims.
+- **One payer.** A report changes what `status` shows of its key's penalty, or what `parent_penalty` shows for its parent, but never both, and by one charge at most. Each change is charged to its key or is in its parent's wave. When a wave begins, the parent pays once, and each sibling in it is refunded. No key is in a wave twice, even if it moves. Nothing else charges or refunds anyone.
+- **Blame.** A parent is charged just when a change joins no open wave and, counting it, at least the parent's quorum of its keys have a change to that state which is inside `window` and can still be refunded. The quorum is the one that `parent_quorum` shows after that report. This takes the records of open waves and of refundable changes as they stand. Keeping those over a whole history is only tested.
+- **Quorums.** `parent_quorum` counts exactly the parent's keys that are in service, and only a key's own fall starts the time for which it stays so. The quorum is the parent's own if it has one. Otherwise it's the least number that's at least `quorum` and at least `share` percent of that count.
+- **Changing a quorum.** `set_quorum` fails just when it's given less than 2, and then changes nothing. It and `clear_quorum` change that parent's own quorum and nothing else, and no other call changes one. An `advance` charges and refunds nobody, and moves no release time, however many keys go out of service.
 - **Refunds.** Each sibling that's refunded had a charge inside `window`, and loses just that one, however many it has had since. Its points, hold and offenses are then exactly what its other charges come to, each at its own time.
-- **No crash.** Every call ends, and none panics, unless memory runs out or a count reaches its limit. The limits are set at 2^48 keys, and 2^63 timers or waves in one damper's life, but no claim says how high they are.
+- **No crash.** Every call ends, and none panics, unless memory runs out or a count reaches its limit. The limits are set at 2^48 keys, and 2^63 timers, changes or waves in one damper's life, but no claim says how high they are.
 
-`stet add` still mentions 9 calls of `panic`. One of the package's eight is for those counts. The other seven check its own bookkeeping at run time, and are proved never to fire.
+`stet add` still mentions 10 calls of `panic`. One of the package's nine is for those counts. The other eight check its own bookkeeping at run time, and are proved never to fire.
 
 ## What's only tested
 
 - Decay, and when offenses are forgiven. The proofs compare the points before and after a charge, and take the decay up to then as the code gives it.
 - That a hold ends in the microsecond when the points reach `release_level`, and that nothing is shown above `limit` without a hold. The prover can't follow `exp2` and `log2`.
-- That waves are found as NOTES.md says over a whole history, as keys move and are forgotten. That includes a key's earlier changes counting toward further waves, and the order of reports not changing who pays. One step of it, for one parent and one state, is proved.
+- That waves are found as NOTES.md says over a whole history, as keys move and are forgotten. That includes a key's earlier changes counting toward further waves, and the order of reports not changing who pays. What one report does about it is proved, under Blame.
 - That keys are released earliest first.
-- Speed and memory. test/load.stet runs a parent with 100,000 keys, test/scaling.stet tries high quorums and long windows, and test/bursts.stet refunds 100,000 changes by one key. Another test has a key flap for three days.
+- Speed and memory. test/load.stet runs a parent with 100,000 keys, test/scaling.stet tries high quorums and long windows, test/bursts.stet refunds 100,000 changes by one key, and test/service.stet has 100,000 keys go out of service together. Another test has a key flap for three days.
 
-Generated histories are compared with a slow model that keeps one payer for each change, and their holds are also checked against the points that are shown. Others just count changes and charges, to check that every change is paid for, and that inside one window each key and its parent pay for exactly their share. There are also tests of extreme policies and times. slow/import.sh, which the gate doesn't run, adds the package to a new program with its own key types, and releases that.
+Generated histories are compared with a slow model that keeps one payer for each change, and their holds are also checked against the points that are shown. Others just count changes and charges, to check that every change is paid for, and that inside one window each key and its parent pay for exactly what they should, wherever the quorum comes from. There are also tests of extreme policies and times. slow/import.sh, which the gate doesn't run, adds the package to a new program with its own key types, and releases that.

@@ -5,8 +5,8 @@ import sorted { SortedMap }
 // How many entries a SortedMap can hold.
 const most_entries = 1 << 48
 
-// Called when a count won't fit, which takes 2^48 keys at once, or 2^63 timers or waves in a
-// damper's life.
+// Called when a count won't fit, which takes 2^48 keys at once, or 2^63 timers, changes or waves
+// in a damper's life.
 pub fn out_of_room() -> never { panic("a count has reached its limit") }
 
 pub fn put_in<K: Key + Ordered, V>(edit map: SortedMap<K, V>, take key: K, take value: V) {
