@@ -1,7 +1,7 @@
 # Notes
 
 ## Open questions
-There are none.
+- Should a pardon also release a key that's in a hold of its own? The ticket says that the parent's withheld keys come back at once, but rule 6 forbids that for a key that hasn't cooled, and the ticket leaves each key's points alone. So such a key stays withheld until it cools or reaches `max_hold`. To bring it back sooner, forget it and report it again.
 
 ## Rules that must always hold
 1. When my key goes down, listeners know at once. Only a recovery is ever withheld.
@@ -9,10 +9,12 @@ There are none.
 3. A change that's charged to a parent is never also charged to its child, however many changes that child has made inside the window.
 4. What I'm given to publish is true and is news: it's the key's latest state, and not what I last published for it.
 5. If I sleep until the next release time, I miss no release, and I don't wake for nothing.
-6. While a key or its parent hasn't cooled after going over the limit, the key's recovery is published only once it has been quiet for the maximum holding time.
+6. While a key or its parent hasn't cooled after going over the limit, the key's recovery is published only once it has been quiet for the maximum holding time. A parent that's pardoned counts as cooled.
 7. If a parent's keys and its quorum stay the same, and all of their changes come inside one window, the order of the reports doesn't change who pays. The parent pays for as many falls as a quorum of its keys have each had, and each key pays only for its falls beyond that number. The same goes for recoveries.
 8. A parent is charged just when a change joins no open wave and, counting it, at least the parent's quorum of different keys have a change to that state which counts toward a wave.
 9. Giving or taking back a quorum, or a key going out of service, by itself charges nobody, refunds nobody, publishes nothing and moves no release time.
+10. After a pardon, the parent has no points, no offenses and no hold.
+11. A pardon charges nobody, and changes no key's points or offenses, and no other parent's.
 
 ## Other rules
 - A key's first report is published at once and costs nothing, even under a parent that's over the limit.
@@ -21,7 +23,7 @@ There are none.
 - A time that's far in the future is accepted, and the damper's clock then stands still until the caller's catches up.
 - A report is recorded before overdue keys are released. So if `advance` is late, a key that has since fallen, or whose parent has since been blamed, isn't published as up first.
 - A fall isn't published again when the recovery before it was withheld, since listeners were last told "down".
-- Points have no ceiling. A hold lasts until they've decayed to `release_level`, and is shown as holding until then.
+- Points have no ceiling. A hold lasts until they've decayed to `release_level`, or a parent's until it's pardoned, and is shown as holding until then.
 - `max_hold` runs from a key's own last change, whatever its siblings do. It ends neither the key's hold nor its parent's, so a later recovery during that hold is withheld again.
 - A charge during a hold lengthens it, and isn't a new offense. Forgiveness counts from when the hold ends.
 - A hold that's too long for the clock lasts to the end of time. At that last instant nothing is held.
@@ -44,3 +46,8 @@ There are none.
 - A report that names another parent, or none, moves the key. It keeps its own penalty, and leaves its old parent's hold behind.
 - Once a key has moved or been forgotten, its earlier changes count toward no new wave, even if it comes back.
 - A parent's penalty is forgotten when its last key moves or is forgotten. Forgetting a key publishes nothing.
+- A pardon releases each of the parent's withheld keys that has no hold of its own. Its update lists the releases that were already due first, and then those.
+- A pardoned parent's later charges start from nothing, so its next hold is a first offense, with the normal half-life.
+- A pardon leaves waves as they are. One that's open can still be joined for free, changes that count toward a wave go on counting, and what the parent had paid for isn't charged back to its keys.
+- A pardoned parent keeps its keys and its own quorum. If it's also reported as a key, it keeps its penalty in that role.
+- Pardoning a parent that has no keys, or nothing to pardon, does just what an advance would.
