@@ -41,6 +41,7 @@ That prints up, down, up and down at once, and the last up three seconds later. 
 | `Damper.new(policy)` | Makes a damper, or fails with a `PolicyError` that names a bad setting. |
 | `report(key, parent, state, now)` | Records `:up` or `:down`, and returns an `Update`. `parent` may be `none`. |
 | `advance(now)` | Releases the keys that are due, and returns an `Update`. |
+| `pardon(parent, now)` | Clears a repaired parent's points, offenses and hold, and returns an `Update` with the keys that it was withholding, after any that were already due. A key that's in a hold of its own stays withheld. With no keys or nothing to pardon, it's just an `advance`. |
 | `next_release()` | Says when to call `advance`. Each `Update` has this too. |
 | `published(key)`, `status(key)`, `parent_penalty(parent)` | Show what was published, and who is charged with what. |
 | `parent_quorum(parent)` | Shows how many keys a parent has `in_service`, its `quorum`, and whether that `is_own`, as of the latest time given. The parent needn't have keys. |

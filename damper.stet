@@ -14,7 +14,7 @@ part src/terms
 must only panic explicitly
 must terminate
 
-import ./src/account as accounts { Account }
+import ./src/account as accounts { Account, no_penalty }
 import ./src/entry as entries { Entry, Phase }
 import ./src/open_waves { WaveNumber }
 import ./src/parents { Parents }
@@ -51,7 +51,7 @@ pub data ParentQuorum { in_service: Size, quorum: Int, is_own: Bool }
 pub type Damper<K: Key + Copy + Owned, P: Key + Copy + Owned> {
   pub readonly policy: Policy,
 
-  // The latest time that `report` or `advance` has been given.
+  // The latest time that any call has been given.
   now: MonotonicTime,
   keys: Map<K, Entry<P>>,
   parents: Parents<K, P>,
@@ -214,6 +214,24 @@ pub fn Damper.advance(edit self, now: MonotonicTime) -> Update<K> {
   Update { changes, next_release: @next_release() }
 }
 
+// Clears a parent's points, offenses and hold, as when it has been repaired. Returns the releases
+// that `advance` would, and then those of the keys that only this parent was holding. A key that's
+// in a hold of its own stays withheld. The parent's keys, waves and own quorum are left as they
+// are.
+pub fn Damper.pardon(edit self, parent: P, now: MonotonicTime) -> Update<K> {
+  @move_clock(now)
+  var changes = @release_due()
+
+  // With nothing to pardon, the schedule is left alone, so that ties keep their order.
+  if @parent_penalty(parent) is some(penalty) and penalty != no_penalty {
+    @parents.pardon(parent, @now)
+    @schedule.hold_parent(parent, @parents.cools_at(parent))
+    changes.append(@release_due())
+  }
+
+  Update { changes, next_release: @next_release() }
+}
+
 // When the next key will be released if nothing more is reported, or none if no key is withheld.
 pub fn Damper.next_release(self) -> MonotonicTime? {
   claim never panics
@@ -229,7 +247,7 @@ pub fn Damper.published(self, key: K) -> State? {
   (try @keys.get(key)).phase.published
 }
 
-// Describes a key as of the latest `report` or `advance`, or returns none if it's unknown.
+// Describes a key as of the latest time given, or returns none if it's unknown.
 pub fn Damper.status(self, key: K) -> Status? {
   claim never panics
   claim result?.reported == @reported(key) and result?.published == @published(key)
@@ -252,7 +270,7 @@ pub fn Damper.status(self, key: K) -> Status? {
   }
 }
 
-// A parent's penalty as of the latest `report` or `advance`, or none if it has no keys.
+// A parent's penalty as of the latest time given, or none if it has no keys.
 pub fn Damper.parent_penalty(self, parent: P) -> Penalty? {
   claim never panics
   claim every key: K {
@@ -267,7 +285,7 @@ pub fn Damper.parent_penalty(self, parent: P) -> Penalty? {
   (try @parents.account(parent)).penalty_at(@now, @policy)
 }
 
-// A parent's quorum as of the latest `report` or `advance`, even if it has no keys.
+// A parent's quorum as of the latest time given, even if it has no keys.
 pub fn Damper.parent_quorum(self, parent: P) -> ParentQuorum {
   claim never panics
   claim result.in_service == @keys_in_service(parent).size()

@@ -6,6 +6,8 @@ import ./policy { Policy }
 // `is_holding` is true until its points have cooled, even if `max_hold` has released the key.
 pub data Penalty { points: F64, offenses: Size, is_holding: Bool }
 
+pub const no_penalty = Penalty { points: 0.0, offenses: 0, is_holding: false }
+
 // The count stops at the largest Size, since a panic would lose the fall that's being charged.
 const most_offenses = 1 << 56
 
@@ -65,6 +67,9 @@ pub fn Account.charge(edit self, now: MonotonicTime, policy: Policy) {
   if begins_hold { @offenses = min(@offenses + 1, most_offenses) }
   if begins_hold or @is_held(now) { @held_until = now + @holding_time(policy) }
 }
+
+// Leaves the account as good as new.
+pub fn Account.pardon(edit self, now: MonotonicTime) { self = Account { charged_at: now } }
 
 fn Account.forgiven_at(self, policy: Policy) -> MonotonicTime { @held_until + policy.forgive_after }
 

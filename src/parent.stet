@@ -63,6 +63,8 @@ pub fn Parent.suspect(edit self, key: K, state: State, time: MonotonicTime) {
   waves.suspect(key, time)
 }
 
+pub fn Parent.pardon(edit self, now: MonotonicTime) { @account.pardon(now) }
+
 pub fn Parent.add_key(edit self, key: K) {
   claim if (old self).is_valid() and not (old self).has(key) { @is_valid() }
 

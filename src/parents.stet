@@ -208,6 +208,11 @@ pub inline fn Parents.suspect(edit self, key: K, parent: P?, state: State, time:
   if parent is some(name) { @known(name).suspect(key, state, time) }
 }
 
+// Clears a parent's account, and leaves its keys and its waves as they are.
+pub fn Parents.pardon(edit self, name: P, now: MonotonicTime) {
+  if edit @by_name.get(name) is some(parent) { parent.pardon(now) }
+}
+
 fn Parents.known(self, name: P) -> edit Parent<K> {
   @by_name.get(name) else panic("a parent is kept for as long as it has a key")
 }
