@@ -20,6 +20,7 @@ type Step =
   | forget(SmallKey)
   | set_quorum(SmallParent, SmallQuorum)
   | clear_quorum(SmallParent)
+  | pardon(SmallParent)
   | pass(Ticks)
   | advance
   | wake
@@ -84,6 +85,7 @@ fn Run.step(edit self, step: Step) {
       expect @damper.clear_quorum(parent) == (@model.own_quorums.swap_remove(parent) is not none)
       @compare()
     }
+    :pardon(parent) => @pardon(parent)
     :pass(ticks) => @clock = max(@clock + ticks * 500ms, 0s)
     :advance => _ = @advance()
     :wake => if @damper.next_release() is some(time) {
@@ -120,6 +122,20 @@ fn Run.advance(edit self) -> Int {
   @follow_holds(before)
   @listen(update)
   update.changes.size
+}
+
+fn Run.pardon(edit self, parent: Int) {
+  var expected = @penalties()
+  if edit expected.get(:parent(parent)) is some(penalty) {
+    penalty = Penalty { points: 0.0, offenses: 0, is_holding: false }
+  }
+
+  overdue = (copy @damper).advance(at(@clock)).changes
+  @model.pardon(parent, @clock.micros())
+  update = @damper.pardon(parent, at(@clock))
+  expect @penalties() == expected and update.changes.first_items(overdue.size) == overdue
+  @follow_holds(expected)
+  @listen(update)
 }
 
 // What each key and parent would show at the clock's time, if nothing were reported.
@@ -260,11 +276,24 @@ test "histories with changing quorums keep the rules and agree with the model" {
   }
 }
 
-test "the most extreme policies and times still release every key" {
+// Here a parent is pardoned in its holds and after them, and while its waves are open.
+test "histories with pardons keep the rules and agree with the model" {
+  var run = Run.new(each(policies)), rng = random.new(each(0..4))
+  for _ in 0..200 {
+    run.step(match rng.below(12) {
+      0 => :pardon(0)
+      1 => :pardon(1)
+      2..=4 => :flip_up_to(5)
+      else => random_step(edit rng)
+    })
+  }
+}
+
+fn each_extreme_policy() -> Policy {
   most = Int.max_value()
   lengths = [1us, Duration.from_ms(most)]
   limit = each(2, most)
-  policy = Policy {
+  Policy {
     penalty: each(1, most),
     limit,
     release_level: each(1, limit - 1),
@@ -276,7 +305,10 @@ test "the most extreme policies and times still release every key" {
     share: each(0, 100),
     idle_after: each(lengths),
   }
+}
 
+test "the most extreme policies and times still release every key" {
+  policy = each_extreme_policy()
   var links = Damper<Int, Int>.new(policy)
   for time in [MonotonicTime.distant_past(), at(0s), MonotonicTime.distant_future() - 1us] {
     for state in [State.up, :down, :up, :down, :up] {
@@ -285,5 +317,20 @@ test "the most extreme policies and times still release every key" {
 
     expect links.advance(time + policy.max_hold).next_release is none
     for key in 0..4 { expect links.published(key) == :up }
+  }
+}
+
+test "under the most extreme policies and times, a pardon still releases its parent's keys" {
+  var links = Damper<Int, Int>.new(each_extreme_policy())
+  for key in 0..3 { _ = links.report(key, 0, :up, MonotonicTime.distant_past()) }
+  end = MonotonicTime.distant_future()
+  for time in [MonotonicTime.distant_past(), at(0s), end - 1us, end] {
+    for state in [State.down, :up, :down, :up] {
+      for key in 0..3 { _ = links.report(key, 0, state, time) }
+    }
+
+    expect links.pardon(0, time).next_release is none
+    expect links.parent_penalty(0) == Penalty { points: 0.0, offenses: 0, is_holding: false }
+    for key in 0..3 { expect links.published(key) == :up }
   }
 }

@@ -6,7 +6,7 @@ import damper { Policy, State }
 // `wave` is the wave that the change was charged to, or none if it was charged to its key. `parent`
 // is cleared when the key leaves it.
 data Event { key: Int, parent: Int?, state: State, time: Int, wave: Int? = none }
-data Wave { parent: Int?, state: State, began: Int, last_joined: Int }
+data Wave { parent: Int?, state: State, began: Int, last_joined: Int, is_pardoned: Bool = false }
 
 pub data Known { parent: Int?, reported: State, published: State, changed_at: Int }
 pub data Balance { points: F64 = 0.0, offenses: Int = 0, held_until: Int = 0 }
@@ -42,6 +42,15 @@ pub fn Model.advance(edit self, time: Int) {
   }
 }
 
+// The waves are still there to be joined, but they no longer cost their parent anything.
+pub fn Model.pardon(edit self, parent: Int, time: Int) {
+  for edit wave in @waves {
+    if wave.parent == parent { wave.is_pardoned = true }
+  }
+
+  @advance(time)
+}
+
 pub fn Model.forget(edit self, key: Int) {
   if @keys.has(key) { @move(key, none) }
   @keys.swap_remove(key)
@@ -62,7 +71,8 @@ pub fn Model.key_balance(self, key: Int) -> Balance {
 }
 
 pub fn Model.parent_balance(self, parent: Int) -> Balance {
-  @balance(@waves.filter(wave => wave.parent == parent).map(wave => wave.began))
+  charged = @waves.filter(wave => wave.parent == parent and not wave.is_pardoned)
+  @balance(charged.map(wave => wave.began))
 }
 
 // A key's events are its changes, so one that has only ever been reported down has no fall.

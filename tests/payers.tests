@@ -115,3 +115,22 @@ test "however its quorum changes, a parent never pays for what one key alone has
     }
   }
 }
+
+test "pardons change nothing about who pays for each change" (
+  quorum: Quorum,
+  source: Source,
+  reports: List<(SmallKey, SmallParent?, State, Gap, SmallParent?)>,
+) {
+  var plain = Ledger.new(quorum, source), lenient = Ledger.new(quorum, source)
+  for (key, parent, state, gap, pardoned) in reports + reports + reports {
+    plain.clock += gap * 1s
+    lenient.clock = plain.clock
+    if pardoned is some(name) { _ = lenient.damper.pardon(name, at(lenient.clock)) }
+    plain.report(key, parent, state)
+    lenient.report(key, parent, state)
+    expect lenient.waves == plain.waves
+    for sibling in 0..key_count {
+      expect lenient.damper.status(sibling)?.penalty == plain.damper.status(sibling)?.penalty
+    }
+  }
+}
