@@ -219,13 +219,45 @@ pub fn Damper.advance(edit self, now: MonotonicTime) -> Update<K> {
 // in a hold of its own stays withheld. The parent's keys, waves and own quorum are left as they
 // are.
 pub fn Damper.pardon(edit self, parent: P, now: MonotonicTime) -> Update<K> {
+  claim never panics except [out_of_room]
+  claim terminates
+  claim @now == max(old @now, now)
+  claim every key: K { @reported(key) == (old self).reported(key) }
+  claim every key: K { @quiet_since(key) == (old self).quiet_since(key) }
+  claim lists_the_news(result.changes, old self, self)
+  claim @keeps_max_hold(now, result.next_release)
+  claim every change in result.changes { @may_recover(change.key) }
+  claim @withholds_only_if_needed() and @is_first_release(result.next_release)
+  claim every key: K { @parent(key) == (old self).parent(key) }
+  claim @keeps_falls(old self, but: none)
+
+  // The parent is left with nothing, and everyone else with what they had.
+  claim if @parent_penalty(parent) is some(penalty) {
+    penalty.points == 0.0 and penalty.offenses == 0 and not penalty.is_holding
+  }
+
+  claim every key: K { identical(@account(key), (old self).account(key)) }
+  claim @parents.keeps_all_but_account(old @parents, parent) and @keeps_last_waves(old self)
+
+  // With nothing to pardon, it meets the rest of the claims of `advance` too.
+  claim if (old self).parent_account(parent).penalty_at(@now, @policy) == no_penalty
+      or (old @parents).account(parent) is none {
+    @released_on_time(old self) and @charges_nobody(old self)
+  }
+
+  // A pardon never makes a key wait longer.
+  claim every key: K {
+    if @release_time(key) is some(time) {
+      (old self).release_time(key) is some(was) and time <= was
+    }
+  }
+
   @move_clock(now)
   var changes = @release_due()
 
   // With nothing to pardon, the schedule is left alone, so that ties keep their order.
   if @parent_penalty(parent) is some(penalty) and penalty != no_penalty {
-    @parents.pardon(parent, @now)
-    @schedule.hold_parent(parent, @parents.cools_at(parent))
+    @clear_penalty(parent)
     changes.append(@release_due())
   }
 
@@ -614,6 +646,19 @@ fn wait_for<K: Key + Copy + Owned, P: Key + Copy + Owned>(
     parent_cools_at: parents.cools_at(entry.parent),
     deadline: entry.changed_at + policy.max_hold,
   }
+}
+
+fn Damper.clear_penalty(edit self, parent: P) {
+  proved require @parents.account(parent) is not none
+
+  claim never panics except [out_of_room]
+  claim @parents.account(parent)?.penalty_at(@now, @policy) == no_penalty
+  claim @parents.held_until(parent) == MonotonicTime.distant_past()
+  claim @parents.keeps_all_but_account(old @parents, parent)
+  claim if (old self).counts_every_charge() { @counts_every_charge() }
+
+  @parents.pardon(parent, @now)
+  @schedule.hold_parent(parent, @parents.cools_at(parent))
 }
 
 fn Damper.release_due(edit self) -> List<Change<K>> {

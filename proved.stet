@@ -12,6 +12,10 @@ pub fn parent_quorum(named: Named, parent: Text) -> ParentQuorum { named.parent_
 pub fn set_quorum(edit named: Named, parent: Text, quorum: Int) { named.set_quorum(parent, quorum) }
 pub fn clear_quorum(edit named: Named, parent: Text) -> Bool { named.clear_quorum(parent) }
 
+pub fn pardon(edit named: Named, parent: Text, now: MonotonicTime) -> Update<Text> {
+  named.pardon(parent, now)
+}
+
 pub fn report(
   edit named: Named,
   key: Text,

@@ -210,6 +210,9 @@ pub inline fn Parents.suspect(edit self, key: K, parent: P?, state: State, time:
 
 // Clears a parent's account, and leaves its keys and its waves as they are.
 pub fn Parents.pardon(edit self, name: P, now: MonotonicTime) {
+  claim if (old self).is_valid() { @is_valid() }
+  claim @keeps_all_but_account(old self, name)
+
   if edit @by_name.get(name) is some(parent) { parent.pardon(now) }
 }
 
@@ -262,6 +265,19 @@ pub spec fn Parents.keeps_waves(self, before: Parents<K, P>, name: P) -> Bool {
         and @last_joined_at(name, state, wave) == before.last_joined_at(name, state, wave)
     }
   }
+}
+
+// Each parent has the same keys, waves and suspects, and only this one's account may differ.
+pub spec fn Parents.keeps_all_but_account(self, before: Parents<K, P>, changed: P) -> Bool {
+  @newest_wave == before.newest_wave
+    and (@account(changed) is none) == (before.account(changed) is none)
+    and @adds_no_suspect(before, but: none)
+    and before.adds_no_suspect(self, but: none)
+    and every name: P {
+      (name == changed or identical(@account(name), before.account(name)))
+        and @keeps_waves(before, name)
+        and every key: K { @has(name, key) == before.has(name, key) }
+    }
 }
 
 spec fn Parents.last_joined_at(self, name: P, state: State, wave: WaveNumber) -> MonotonicTime? {
