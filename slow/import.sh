@@ -31,11 +31,13 @@ fn main() {
   time = ports.next_release() else panic("the port is withheld")
   Console.print("{ports.advance(time).changes.size} {ports.forget(port)}")
   Console.print("{ports.parent_quorum(:east).quorum} {ports.clear_quorum(:east)}")
+  Console.print("{ports.pardon(:east, time).changes.size}")
 }
 END
 
 stet release > released.txt 2>&1 || { cat released.txt; exit 1; }
 if grep '^Proved' released.txt; then exit 1; fi
 test "$(out/main)" = "1 true
-2 true"
+2 true
+0"
 echo passed
