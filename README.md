@@ -4,7 +4,7 @@ A Stet package that stops flapping links, devices or servers from causing churn.
 
 - Each change adds a penalty that decays. A key that's over the limit has its recovery withheld until it cools. Going down is never withheld.
 - A key that's held again and again cools more slowly each time, until it has behaved for a while.
-- When enough siblings change together, their parent is charged once in their place. A parent that's over the limit withholds the recovery of any of its keys.
+- When enough siblings change together, their parent is charged once in their place. A parent that's over the limit withholds the recovery of any of its keys, until it cools or you pardon it.
 - A key that stays quiet is released within `max_hold`, whatever its siblings do. That doesn't end its hold or its parent's, so until both have cooled, its next recovery is withheld too.
 
 ## Using it
@@ -53,7 +53,7 @@ Publish every change in every `Update`, since a report on one key may release ot
 
 All times must come from one monotonic clock. A time that's far in the future is accepted, since it looks like a long quiet spell, and every hold that would have ended by then ends at once. The damper's clock then stands still until yours catches up. Meanwhile no points decay, no hold ends and `max_hold` doesn't start to run. So after one time that's a day ahead, a key that flaps is withheld for that whole day, and then for its hold or `max_hold`. No window passes either, so all of that day's changes can make waves together, and are kept in memory.
 
-A change takes logarithmic time on average, whatever the policy. When many keys go out of service together, the next `report` or `advance` does the work for all of them. A key needs memory for the most changes that it has made in one `window`. One kind of history costs more. A refund has to work through the key's charges that are later than the refunded one, and they pile up if waves keep taking its falls and not its recoveries, or the reverse. That happens when its siblings keep falling under its parent and recovering under another, or when the quorum keeps being lowered for one and raised for the other. The work then grows with the square of the number of such waves in one window, so 10,000 took 5 s. Charges that have the same time as the refunded one add nothing to that.
+A change takes logarithmic time on average, whatever the policy. So does a pardon, for each key that it releases, however many keys the parent has. When many keys go out of service together, the next `report`, `advance` or `pardon` does the work for all of them. A key needs memory for the most changes that it has made in one `window`. One kind of history costs more. A refund has to work through the key's charges that are later than the refunded one, and they pile up if waves keep taking its falls and not its recoveries, or the reverse. That happens when its siblings keep falling under its parent and recovering under another, or when the quorum keeps being lowered for one and raised for the other. The work then grows with the square of the number of such waves in one window, so 10,000 took 5 s. Charges that have the same time as the refunded one add nothing to that.
 
 | `Policy` | Default | Meaning |
 |-|-|-|
@@ -104,8 +104,8 @@ These are proved for Text keys and parents, and for every policy that `Damper.ne
 
 - **Falls.** After a key is reported down, it's published as down.
 - **News.** An `Update` lists exactly the keys whose published state changed, once each and in their latest state.
-- **Quiet keys.** After `report` or `advance`, no key that has been quiet for `max_hold` is withheld.
-- **Recoveries.** A recovery is published once neither the key nor its parent is holding, or once the key has been quiet for `max_hold`. That's at the first `report` or `advance` when either is true, and never sooner.
+- **Quiet keys.** After `report`, `advance` or `pardon`, no key that has been quiet for `max_hold` is withheld.
+- **Recoveries.** A recovery is published once neither the key nor its parent is holding, or once the key has been quiet for `max_hold`. That's at the first `report`, `advance` or `pardon` when either is true, and never sooner.
 - **Waking.** `next_release` is the earliest time that a withheld key is due, and the one in an `Update` is in the future. An `advance` at that time or later releases a key, and an earlier one releases none. Forgetting a key changes no other key's time.
 - **Holds.** A charge adds `penalty` to the points that are shown. It begins a hold, and counts an offense, just when it leaves them above `limit` and there was no hold already. The exception is the clock's last instant, when nothing is held. A hold's end is worked out from the points and the learned half-life, with no cutoff. That the points are at `release_level` by then is only tested.
 - **One payer.** A report changes what `status` shows of its key's penalty, or what `parent_penalty` shows for its parent, but never both, and by one charge at most. Each change is charged to its key or is in its parent's wave. When a wave begins, the parent pays once, and each sibling in it is refunded. No key is in a wave twice, even if it moves. Nothing else charges or refunds anyone.
@@ -113,6 +113,7 @@ These are proved for Text keys and parents, and for every policy that `Damper.ne
 - **Quorums.** `parent_quorum` counts exactly the parent's keys that are in service, and only a key's own fall starts the time for which it stays so. The quorum is the parent's own if it has one. Otherwise it's the least number that's at least `quorum` and at least `share` percent of that count.
 - **Changing a quorum.** `set_quorum` fails just when it's given less than 2, and then changes nothing. It and `clear_quorum` change that parent's own quorum and nothing else, and no other call changes one. An `advance` charges and refunds nobody, and moves no release time, however many keys go out of service.
 - **Refunds.** Each sibling that's refunded had a charge inside `window`, and loses just that one, however many it has had since. Its points, hold and offenses are then exactly what its other charges come to, each at its own time.
+- **Pardons.** After `pardon`, a parent that has keys shows no points, no offenses and no hold. No key's points, offenses or hold change, and no other parent's. Every parent keeps its keys, its open waves and the changes that count toward a wave. No key's release is put off. With no keys or nothing to pardon, it releases the same keys as `advance`, and the others keep their times. That they come in the same order is only tested.
 - **No crash.** Every call ends, and none panics, unless memory runs out or a count reaches its limit. The limits are set at 2^48 keys, and 2^63 timers, changes or waves in one damper's life, but no claim says how high they are.
 
 `stet add` still mentions 10 calls of `panic`. One of the package's nine is for those counts. The other eight check its own bookkeeping at run time, and are proved never to fire.
@@ -122,7 +123,8 @@ These are proved for Text keys and parents, and for every policy that `Damper.ne
 - Decay, and when offenses are forgiven. The proofs compare the points before and after a charge, and take the decay up to then as the code gives it.
 - That a hold ends in the microsecond when the points reach `release_level`, and that nothing is shown above `limit` without a hold. The prover can't follow `exp2` and `log2`.
 - That waves are found as NOTES.md says over a whole history, as keys move and are forgotten. That includes a key's earlier changes counting toward further waves, and the order of reports not changing who pays. What one report does about it is proved, under Blame.
-- That keys are released earliest first.
-- Speed and memory. test/load.stet runs a parent with 100,000 keys, test/scaling.stet tries high quorums and long windows, test/bursts.stet refunds 100,000 changes by one key, and test/service.stet has 100,000 keys go out of service together. Another test has a key flap for three days.
+- That keys are released earliest first, and that a pardon lists those that were already due before its own.
+- That a pardoned parent's next hold is a first offense with the normal half-life, which rests on decay.
+- Speed and memory. test/load.stet runs a parent with 100,000 keys, test/scaling.stet tries high quorums and long windows, test/bursts.stet refunds 100,000 changes by one key, test/service.stet has 100,000 keys go out of service together, and test/pardons.stet pardons a parent with 100,000 keys. Another test has a key flap for three days.
 
-Generated histories are compared with a slow model that keeps one payer for each change, and their holds are also checked against the points that are shown. Others just count changes and charges, to check that every change is paid for, and that inside one window each key and its parent pay for exactly what they should, wherever the quorum comes from. There are also tests of extreme policies and times. slow/import.sh, which the gate doesn't run, adds the package to a new program with its own key types, and releases that.
+Generated histories are compared with a slow model that keeps one payer for each change, and their holds are also checked against the points that are shown. Others just count changes and charges, to check that every change is paid for, and that inside one window each key and its parent pay for exactly what they should, wherever the quorum comes from, and that pardons don't change who pays. There are also tests of extreme policies and times. slow/import.sh, which the gate doesn't run, adds the package to a new program with its own key types, and releases that.
