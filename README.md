@@ -102,27 +102,34 @@ A parent's own quorum overrides both `share` and `quorum`. You can give it befor
 
 These are proved for Text keys and parents, and for every policy that `Damper.new` accepts. Other types run the same code, but aren't covered by the proofs. The claims are on the calls in damper.stet and in proved.stet, and src/terms.stet defines their words.
 
+A *wave* is a group of siblings' changes to the same state, which their parent pays for once. A key's change *counts toward* a wave while it's charged to that key and is inside `window`, unless the key has since moved. If a wave then begins and takes that change, the key is *refunded*. A wave stays *open* for late siblings to join, as long as each comes within `window` of the last.
+
+Three limits apply throughout:
+- Time is the latest that any call has been given. After a time that's far in the future, a key can be withheld for longer than `max_hold` by your clock.
+- A key that's forgotten and reported again is a new key, and a parent that loses its last key loses its penalty and its waves.
+- One payer, Blame and Refunds are proved for one report at a time, from the damper's records of open waves and of changes that count. That it never loses one of those records too soon is only tested. So is the rule that a sibling which changes in time for a wave never pays for that change.
+
 - **Falls.** After a key is reported down, it's published as down.
 - **News.** An `Update` lists exactly the keys whose published state changed, once each and in their latest state.
 - **Quiet keys.** After `report`, `advance` or `pardon`, no key that has been quiet for `max_hold` is withheld.
 - **Recoveries.** A recovery is published once neither the key nor its parent is holding, or once the key has been quiet for `max_hold`. That's at the first `report`, `advance` or `pardon` when either is true, and never sooner.
 - **Waking.** `next_release` is the earliest time that a withheld key is due, and the one in an `Update` is in the future. An `advance` at that time or later releases a key, and an earlier one releases none. Forgetting a key changes no other key's time.
 - **Holds.** A charge adds `penalty` to the points that are shown. It begins a hold, and counts an offense, just when it leaves them above `limit` and there was no hold already. The exception is the clock's last instant, when nothing is held. A hold's end is worked out from the points and the learned half-life, with no cutoff. That the points are at `release_level` by then is only tested.
-- **One payer.** A report changes what `status` shows of its key's penalty, or what `parent_penalty` shows for its parent, but never both, and by one charge at most. Each change is charged to its key or is in its parent's wave. When a wave begins, the parent pays once, and each sibling in it is refunded. No key is in a wave twice, even if it moves. Nothing else charges or refunds anyone.
-- **Blame.** A parent is charged just when a change joins no open wave and, counting it, at least the parent's quorum of its keys have a change to that state which is inside `window` and can still be refunded. The quorum is the one that `parent_quorum` shows after that report. This takes the records of open waves and of refundable changes as they stand. Keeping those over a whole history is only tested.
+- **One payer.** Each change is charged to its key or is in its parent's wave, and never both. So a report adds one charge at most, to what `status` shows for its key or to what `parent_penalty` shows for its parent. When a wave begins, the parent pays once, and each sibling in it is refunded. No key is in a wave twice, even if it moves. Nothing else charges or refunds anyone.
+- **Blame.** A parent is charged just when a change has no open wave to join, and at least a quorum of its keys, including this one, have a change to that state which counts toward a wave. The quorum is the one that `parent_quorum` shows after that report.
 - **Quorums.** `parent_quorum` counts exactly the parent's keys that are in service, and only a key's own fall starts the time for which it stays so. The quorum is the parent's own if it has one. Otherwise it's the least number that's at least `quorum` and at least `share` percent of that count.
 - **Changing a quorum.** `set_quorum` fails just when it's given less than 2, and then changes nothing. It and `clear_quorum` change that parent's own quorum and nothing else, and no other call changes one. An `advance` charges and refunds nobody, and moves no release time, however many keys go out of service.
 - **Refunds.** Each sibling that's refunded had a charge inside `window`, and loses just that one, however many it has had since. Its points, hold and offenses are then exactly what its other charges come to, each at its own time.
 - **Pardons.** After `pardon`, a parent that has keys shows no points, no offenses and no hold. No key's points, offenses or hold change, and no other parent's. Every parent keeps its keys, its open waves and the changes that count toward a wave. No key's release is put off. With no keys or nothing to pardon, it releases the same keys as `advance`, and the others keep their times. That they come in the same order is only tested.
 - **No crash.** Every call ends, and none panics, unless memory runs out or a count reaches its limit. The limits are set at 2^48 keys, and 2^63 timers, changes or waves in one damper's life, but no claim says how high they are.
 
-`stet add` still mentions 10 calls of `panic`. One of the package's nine is for those counts. The other eight check its own bookkeeping at run time, and are proved never to fire.
+`stet add` still mentions 10 calls of `panic`, of which nine are in this package's own code. One of those is for the counts above. The other eight check its own bookkeeping at run time, and are proved never to fire.
 
 ## What's only tested
 
 - Decay, and when offenses are forgiven. The proofs compare the points before and after a charge, and take the decay up to then as the code gives it.
 - That a hold ends in the microsecond when the points reach `release_level`, and that nothing is shown above `limit` without a hold. The prover can't follow `exp2` and `log2`.
-- That waves are found as NOTES.md says over a whole history, as keys move and are forgotten. That includes a key's earlier changes counting toward further waves, and the order of reports not changing who pays. What one report does about it is proved, under Blame.
+- That waves are found as NOTES.md says over a whole history, as keys move and are forgotten. That includes a key's earlier changes counting toward further waves, and the order of reports not changing who pays.
 - That keys are released earliest first, and that a pardon lists those that were already due before its own.
 - That a pardoned parent's next hold is a first offense with the normal half-life, which rests on decay.
 - Speed and memory. test/load.stet runs a parent with 100,000 keys, test/scaling.stet tries high quorums and long windows, test/bursts.stet refunds 100,000 changes by one key, test/service.stet has 100,000 keys go out of service together, and test/pardons.stet pardons a parent with 100,000 keys. Another test has a key flap for three days.
