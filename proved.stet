@@ -50,3 +50,44 @@ pub fn sleeping_misses_nothing(
   update = named.advance(later)
   update.changes.is_empty() and update.next_release == next
 }
+
+// Each call that can change a damper.
+pub type Call =
+  | report(Text, Text?, State, MonotonicTime)
+  | advance(MonotonicTime)
+  | pardon(Text, MonotonicTime)
+  | forget(Text)
+  | set_quorum(Text, Int)
+  | clear_quorum(Text)
+
+// Rule 12: whatever came before a report of down, its key stays published as down until it's
+// forgotten, or is reported up with a time that's at least as late.
+pub fn newest_down_stands(
+  edit named: Named,
+  key: Text,
+  parent: Text?,
+  time: MonotonicTime,
+  calls: [Call],
+) -> Bool {
+  claim result
+
+  _ = named.report(key, parent, :down, time)
+  for call in calls {
+    match call {
+      :report(other, under, state, now) => {
+        if other == key and state == :up and now >= time { return true }
+        _ = named.report(other, under, state, now)
+      }
+      :advance(now) => _ = named.advance(now)
+      :pardon(name, now) => _ = named.pardon(name, now)
+      :forget(other) => {
+        if other == key { return true }
+        named.forget(other)
+      }
+      :set_quorum(name, quorum) => named.set_quorum(name, quorum) catch _ {}
+      :clear_quorum(name) => named.clear_quorum(name)
+    }
+  }
+
+  named.published(key) == :down
+}

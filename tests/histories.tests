@@ -12,11 +12,13 @@ type SmallQuorum = Int where 1 <= it <= 7
 
 // In half-seconds. The clock may step back.
 type Ticks = Int where -2 <= it <= 400
+type Lag = Int where 0 <= it <= 8
 
 type Step =
   | flip(SmallKey)
   | flip_up_to(SmallKey)
   | report(SmallKey, SmallParent?, State)
+  | report_late(SmallKey, SmallParent?, State, Lag)
   | forget(SmallKey)
   | set_quorum(SmallParent, SmallQuorum)
   | clear_quorum(SmallParent)
@@ -53,6 +55,9 @@ type Run {
   clock: Duration = 0s,
   heard: Map<Int, State> = Map(),
 
+  // Each key's report with the latest time, or the last of those that tie.
+  newest: Map<Int, (Duration, State)> = Map(),
+
   // Those that have shown points over the limit, and haven't since shown the release level.
   hot: Set<Payer> = Set(),
 }
@@ -66,7 +71,13 @@ fn Run.step(edit self, step: Step) {
       for key in 0..=last { @flip(key) }
     }
     :report(key, parent, state) => @report(key, parent, state)
+    :report_late(key, parent, state, lag) => {
+      present = replace(edit @clock, max(@clock - lag * 500ms, 0s))
+      @report(key, parent, state)
+      @clock = present
+    }
     :forget(key) => {
+      @newest.swap_remove(key)
       expect @damper.forget(key) == (@heard.swap_remove(key) is not none)
       @model.forget(key)
       @compare()
@@ -106,8 +117,11 @@ fn Run.flip(edit self, key: Int) {
 
 fn Run.report(edit self, key: Int, parent: Int?, state: State) {
   before = @penalties()
+  if (@newest.get(key)?.0 else 0s) <= @clock { @newest[key] = (@clock, state) }
+  is_stale = @model.is_stale(key, state, @clock.micros())
   @model.report(key, parent, state, @clock.micros())
   update = @damper.report(key, parent, state, at(@clock))
+  if is_stale { expect update.changes == [] and @penalties() == before }
   @follow_holds(before)
   @listen(update)
 }
@@ -172,6 +186,11 @@ fn Run.is_quiet(self, key: Int) -> Bool {
 }
 
 fn Run.listen(edit self, update: Update<Int>) {
+  // This never asks what's stale, so it shares no mistake about that with the model.
+  for key, (_, state) in @newest {
+    if state == :down { expect @damper.published(key) == :down }
+  }
+
   for change in update.changes {
     known = @model.keys[change.key]
     is_hot = @hot.has(:key(change.key)) or known.parent is some(name) and @hot.has(:parent(name))
@@ -284,6 +303,21 @@ test "histories with pardons keep the rules and agree with the model" {
       0 => :pardon(0)
       1 => :pardon(1)
       2..=4 => :flip_up_to(5)
+      else => random_step(edit rng)
+    })
+  }
+}
+
+// Here the reports come from sources that lag by different amounts, and disagree about parents.
+test "histories with late reports keep the rules and agree with the model" {
+  var run = Run.new(each(policies)), rng = random.new(each(0..4))
+  for _ in 0..200 {
+    state = State.all[rng.below(2)]
+    run.step(match rng.below(12) {
+      0..=4 => :report_late(rng.below(4), 0, state, rng.below(9))
+      5 => :report_late(rng.below(4), SmallParent.of(rng.below(3)), state, rng.below(9))
+      6..=7 => :pass(rng.below(3))
+      8 => :pardon(0)
       else => random_step(edit rng)
     })
   }

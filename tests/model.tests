@@ -8,6 +8,9 @@ import damper { Policy, State }
 data Event { key: Int, parent: Int?, state: State, time: Int, wave: Int? = none }
 data Wave { parent: Int?, state: State, began: Int, last_joined: Int, is_pardoned: Bool = false }
 
+// A report that wasn't stale, with the time that it carried.
+data Reading { key: Int, state: State, time: Int }
+
 pub data Known { parent: Int?, reported: State, published: State, changed_at: Int }
 pub data Balance { points: F64 = 0.0, offenses: Int = 0, held_until: Int = 0 }
 
@@ -18,11 +21,14 @@ pub type Model {
   pub own_quorums: Map<Int, Int> = Map(),
   events: List<Event> = [],
   waves: List<Wave> = [],
+  readings: List<Reading> = [],
 }
 
 pub fn Model.new(policy: Policy) -> Model { Model { policy } }
 
 pub fn Model.report(edit self, key: Int, parent: Int?, state: State, time: Int) {
+  if @is_stale(key, state, time) { return @advance(time) }
+  @readings.push(Reading { key, state, time })
   @now = max(@now, time)
   first = Known { parent, reported: state, published: state, changed_at: @now }
   if @keys.get_or_insert(key, first).parent != parent { @move(key, parent) }
@@ -33,6 +39,12 @@ pub fn Model.report(edit self, key: Int, parent: Int?, state: State, time: Int) 
   }
 
   @advance(time)
+}
+
+pub fn Model.is_stale(self, key: Int, state: State, time: Int) -> Bool {
+  own = @readings.filter(reading => reading.key == key)
+  went_down = (own.find_last_where(reading => reading.state == :up) else -1) + 1
+  state == :up and own[went_down..].any(reading => time < reading.time)
 }
 
 pub fn Model.advance(edit self, time: Int) {
@@ -55,6 +67,7 @@ pub fn Model.forget(edit self, key: Int) {
   if @keys.has(key) { @move(key, none) }
   @keys.swap_remove(key)
   @events.retain(event => event.key != key)
+  @readings.retain(reading => reading.key != key)
 }
 
 pub fn Model.release_at(self, key: Int) -> Int? {
