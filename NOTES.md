@@ -15,11 +15,14 @@
 9. Giving or taking back a quorum, or a key going out of service, by itself charges nobody, refunds nobody, publishes nothing and moves no release time.
 10. After a pardon, the parent has no points, no offenses and no hold.
 11. A pardon charges nobody, and changes no key's points or offenses, and no other parent's.
+12. If the report with the latest time that I gave for a key says down, the key is published as down, in whatever order its reports came. Of those with equal times, the last one reported counts.
+13. A stale report changes nothing for any key or parent, and no other report is ever ignored.
 
 ## Other rules
+- A key's latest state is that of its last report that wasn't stale. README.md says which are stale.
 - A key's first report is published at once and costs nothing, even under a parent that's over the limit.
 - Repeating a key's state costs nothing, and doesn't restart its quiet time.
-- A time that's earlier than one already given counts as that one, since refusing it could lose a fall.
+- Except in deciding whether a report is stale, a time that's earlier than one already given counts as that one, since refusing it could lose a fall.
 - A time that's far in the future is accepted, and the damper's clock then stands still until the caller's catches up.
 - A report is recorded before overdue keys are released. So if `advance` is late, a key that has since fallen, or whose parent has since been blamed, isn't published as up first.
 - A fall isn't published again when the recovery before it was withheld, since listeners were last told "down".
@@ -43,7 +46,7 @@
 - A recovery that has been published is never taken back, even if it turns out to be in the wave that takes the parent over the limit.
 - A wave stays open while each new key joins within `window` of the last, even if later waves have begun.
 - A change joins the oldest open wave that began after the last one that its key was in, under any parent. So a key joins each wave only once, even if it moves, and its further changes are its own unless they make a new wave.
-- A report that names another parent, or none, moves the key. It keeps its own penalty, and leaves its old parent's hold behind.
+- A report that names another parent, or none, moves the key, however late it is, unless it's stale. The key keeps its own penalty, and leaves its old parent's hold behind.
 - Once a key has moved or been forgotten, its earlier changes count toward no new wave, even if it comes back.
 - A parent's penalty is forgotten when its last key moves or is forgotten. Forgetting a key publishes nothing.
 - A pardon releases each of the parent's withheld keys that has no hold of its own. Its update lists the releases that were already due first, and then those.

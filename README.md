@@ -39,7 +39,7 @@ That prints up, down, up and down at once, and the last up three seconds later. 
 | Call | What it does |
 |-|-|
 | `Damper.new(policy)` | Makes a damper, or fails with a `PolicyError` that names a bad setting. |
-| `report(key, parent, state, now)` | Records `:up` or `:down`, and returns an `Update`. `parent` may be `none`. |
+| `report(key, parent, state, now)` | Records `:up` or `:down`, unless the report is [stale](#late-reports), and returns an `Update`. `parent` may be `none`. |
 | `advance(now)` | Releases the keys that are due, and returns an `Update`. |
 | `pardon(parent, now)` | Clears a repaired parent's points, offenses and hold, and returns an `Update` with the keys that it was withholding, after any that were already due. A key that's in a hold of its own stays withheld. With no keys or nothing to pardon, it's just an `advance`. |
 | `next_release()` | Says when to call `advance`. Each `Update` has this too. |
@@ -68,6 +68,17 @@ A change takes logarithmic time on average, whatever the policy. So does a pardo
 | `share` | 0 | The percentage of a parent's keys in service that have to change, from 0 to 100. It's rounded up to whole keys. |
 | `window` | 2s | How close together those changes have to be. |
 | `idle_after` | 10m | How long a key stays in service after it falls, unless `window` is longer. |
+
+## Late reports
+
+Give each report the time when its reading was taken. Then if a trap says that a port is down at 10 s, and a slow poll then says that it was up at 9 s, the port stays down.
+
+A report of up is *stale* if its key is reported down, and its time is earlier than that of any report of down since the key last went down. That includes the fall itself, a first report of down, and repeats. The times are compared as you gave them, and only that key's count. Equal times go by the order of the calls. A stale report isn't an error, and does just what an `advance` would. It doesn't change, charge or move its key, and it's in no wave. Forgetting a key forgets its times.
+
+In every other way, a time that's earlier than one already given counts as that one. So the rule has limits:
+- **A late fall is still published,** even if it's older than the key's recovery, since a report of down is never stale. The key stays down until it's reported up again.
+- **A late backlog is charged as if it had all just happened.** Outages that were hours apart can then earn a hold. To avoid that, report just each key's newest reading.
+- **After a report of down with a time in the far future, that key's recoveries are stale until then,** or until it's forgotten. They aren't withheld, so neither `max_hold` nor a pardon brings the key back.
 
 ## Parents of mixed sizes
 

@@ -131,9 +131,13 @@ pub fn Damper.new(policy: Policy = Policy {}) -> Damper<K, P> fails PolicyError 
 
 // Records a key's state, and returns what to publish, including any releases that are due.
 //
-// A key's first report is published and costs nothing. Repeating its state has no effect on it, so
-// it's safe to report every poll. Naming another parent, or none, moves the key with its own
-// penalty. A time that's earlier than one already given counts as that one.
+// A key's first report is published and costs nothing. Nor does repeating its state cost anything,
+// so it's safe to report every poll. Naming another parent, or none, moves the key with its own
+// penalty.
+//
+// A report of up is stale if the key is down, and `now` is earlier than that of any report of down
+// since it went down. A stale report does just what `advance` would. In every other way, a time
+// that's earlier than one already given counts as that one.
 pub fn Damper.report(edit self, key: K, parent: P?, state: State, now: MonotonicTime) -> Update<K> {
   claim never panics except [out_of_room]
   claim terminates
@@ -179,12 +183,17 @@ pub fn Damper.report(edit self, key: K, parent: P?, state: State, now: Monotonic
   claim @keeps_falls(old self, but: key)
   claim @fell_at(key) == @fall_after_report(old self, key, state)
 
+  if state == :up and @keys.get(key)?.down_as_of is some(latest) and now < latest {
+    return @advance(now)
+  }
+
   @move_clock(now)
 
   // The report is recorded before anything is released, so that an overdue recovery isn't
   // published by the same call that says the key is down.
   before = @published(key)
   @record(key, parent, state)
+  if state == :down { known(edit @keys, key).note_down(now) }
   var changes = List<Change<K>>()
   if @published(key) != before { changes.push(Change { key, state }) }
   changes.append(@release_due())
@@ -408,16 +417,17 @@ fn Damper.record(edit self, key: K, parent: P?, state: State) {
     @blames_by_quorum(old self, key, name, state)
   }
 
-  if not @keys.has(key) {
+  entry = @keys.get(key) else {
     @keys[key] = Entry.new(parent, state, @now)
     @parents.join(key, parent)
     if state == :up { _ = @service.add(key, parent, fell_at: none) }
     return
   }
 
-  if known(@keys, key).parent != parent { @move(key, parent) }
+  is_change = entry.phase.reported != state
+  if entry.parent != parent { @move(key, parent) }
   spec moved = self
-  if known(@keys, key).phase.reported != state { @flip(key, state) }
+  if is_change { @flip(key, state) }
   proof if moved.reported(key) != state {
     charges_after_move(old self, moved, self, key, parent, state)
     if (old self).counts_every_charge() and parent is some(name) {

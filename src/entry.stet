@@ -22,6 +22,10 @@ pub type Entry<P: Owned> {
 
   // This is none if the key is up, or has only ever been reported down.
   pub readonly fall: Fall? = none,
+
+  // The latest time that a report of down has carried since the key last went down, or none if it's
+  // up. Unlike the other times, it's as the caller gave it, and not by the damper's clock.
+  pub readonly down_as_of: MonotonicTime? = none,
   charges: Charges = Charges.new(),
 
   // The first keys of a wave are charged before anyone can tell that it's a wave. So these are the
@@ -92,10 +96,16 @@ pub fn Entry.flip(edit self, wave: WaveNumber?, fall: Fall?, now: MonotonicTime,
   @phase = if @phase == :down { :withheld } else { :down }
   @changed_at = now
   @fall = fall
+  @down_as_of = none
   match wave {
     some(number) => @enter_wave(@phase.reported, number)
     none => @charge(@phase.reported, now, policy)
   }
+}
+
+// Keeps the time that a report of down carried, if it's the latest so far.
+pub fn Entry.note_down(edit self, time: MonotonicTime) {
+  @down_as_of = max(@down_as_of else time, time)
 }
 
 pub inline fn Entry.release(edit self) {

@@ -82,3 +82,15 @@ test "after a fall in the far future, a port's recoveries are stale until then" 
   expect ports.next_release() is none
   expect report(edit ports, "1", :up, 24h) == [up("1")]
 }
+
+test "a late backlog is charged as if it had all just happened" {
+  (latest, is_holding) = each((0s, false), (3h, true))
+  var ports = four_ports()
+  _ = ports.advance(at(latest))
+  for start in [1h, 2h] {
+    _ = report(edit ports, "1", :down, start)
+    _ = report(edit ports, "1", :up, start + 10s)
+  }
+
+  expect ports.status("1")?.penalty.is_holding == is_holding
+}
