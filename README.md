@@ -116,12 +116,13 @@ These are proved for Text keys and parents, and for every policy that `Damper.ne
 A *wave* is a group of siblings' changes to the same state, which their parent pays for once. A key's change *counts toward* a wave while it's charged to that key and is inside `window`, unless the key has since moved. If a wave then begins and takes that change, the key is *refunded*. A wave stays *open* for late siblings to join, as long as each comes within `window` of the last.
 
 Three limits apply throughout:
-- Time is the latest that any call has been given. After a time that's far in the future, a key can be withheld for longer than `max_hold` by your clock.
+- Time is the latest that any call has been given, except in Late reports. After a time that's far in the future, a key can be withheld for longer than `max_hold` by your clock.
 - A key that's forgotten and reported again is a new key, and a parent that loses its last key loses its penalty and its waves.
 - One payer, Blame and Refunds are proved for one report at a time, from the damper's records of open waves and of changes that count. That it never loses one of those records too soon is only tested. So is the rule that a sibling which changes in time for a wave never pays for that change.
 
 - **Falls.** After a key is reported down, it's published as down.
-- **News.** An `Update` lists exactly the keys whose published state changed, once each and in their latest state.
+- **Late reports.** If a key's report with the latest time says down, the key is published as down, in whatever order its reports came. Of those with equal times, the last one reported counts. A stale report publishes nothing, and changes nothing for any key or parent. Every other report is recorded, with its state and its parent.
+- **News.** An `Update` lists exactly the keys whose published state changed, once each and in their latest state, which is that of their last report that wasn't stale.
 - **Quiet keys.** After `report`, `advance` or `pardon`, no key that has been quiet for `max_hold` is withheld.
 - **Recoveries.** A recovery is published once neither the key nor its parent is holding, or once the key has been quiet for `max_hold`. That's at the first `report`, `advance` or `pardon` when either is true, and never sooner.
 - **Waking.** `next_release` is the earliest time that a withheld key is due, and the one in an `Update` is in the future. An `advance` at that time or later releases a key, and an earlier one releases none. Forgetting a key changes no other key's time.
@@ -145,4 +146,4 @@ Three limits apply throughout:
 - That a pardoned parent's next hold is a first offense with the normal half-life, which rests on decay.
 - Speed and memory. test/load.stet runs a parent with 100,000 keys, test/scaling.stet tries high quorums and long windows, test/bursts.stet refunds 100,000 changes by one key, test/service.stet has 100,000 keys go out of service together, and test/pardons.stet pardons a parent with 100,000 keys. Another test has a key flap for three days.
 
-Generated histories are compared with a slow model that keeps one payer for each change, and their holds are also checked against the points that are shown. Others just count changes and charges, to check that every change is paid for, and that inside one window each key and its parent pay for exactly what they should, wherever the quorum comes from, and that pardons don't change who pays. There are also tests of extreme policies and times. slow/import.sh, which the gate doesn't run, adds the package to a new program with its own key types, and releases that.
+Generated histories are compared with a slow model that keeps one payer for each change, and their holds are also checked against the points that are shown. They include late reports. Others just count changes and charges, to check that every change is paid for, and that inside one window each key and its parent pay for exactly what they should, wherever the quorum comes from, and that pardons don't change who pays. There are also tests of extreme policies and times. slow/import.sh, which the gate doesn't run, adds the package to a new program with its own key types, and releases that.

@@ -94,6 +94,9 @@ pub type Damper<K: Key + Copy + Owned, P: Key + Copy + Owned> {
       == if @keys.get(key) is some(entry) { post_for(entry, @now, @policy) } else { none }
   }
   claim every _, entry in @keys { entry.phase == :down or entry.fall is none }
+  claim every _, entry in @keys {
+    if entry.down_as_of is some(time) { entry.phase == :down and time <= @now }
+  }
   claim every _, quorum in @own_quorums { quorum >= 2 }
   claim every pub method { @policy == old @policy }
   claim every pub method except [set_quorum, clear_quorum] {
@@ -105,6 +108,11 @@ pub type Damper<K: Key + Copy + Owned, P: Key + Copy + Owned> {
     if (old self).counts_every_charge() { @counts_every_charge() }
   }
 
+  // No call leaves a key overdue, which is why a stale report has none to release.
+  claim every pub method {
+    if (old self).has_nothing_due() { @has_nothing_due() }
+  }
+
 pub fn Damper.new(policy: Policy = Policy {}) -> Damper<K, P> fails PolicyError {
   claim never panics
   claim succeeds == policy.is_valid()
@@ -114,7 +122,7 @@ pub fn Damper.new(policy: Policy = Policy {}) -> Damper<K, P> fails PolicyError 
       and every key: K { result.reported(key) is none }
   }
 
-  claim if succeeds { result.counts_every_charge() }
+  claim if succeeds { result.counts_every_charge() and result.has_nothing_due() }
 
   policies.check(policy)
   now = MonotonicTime.distant_past()
@@ -139,9 +147,16 @@ pub fn Damper.new(policy: Policy = Policy {}) -> Damper<K, P> fails PolicyError 
 // since it went down. A stale report does just what `advance` would. In every other way, a time
 // that's earlier than one already given counts as that one.
 pub fn Damper.report(edit self, key: K, parent: P?, state: State, now: MonotonicTime) -> Update<K> {
+  spec is_stale = (old self).is_stale(key, state, now)
+
   claim never panics except [out_of_room]
   claim terminates
-  claim @now == max(old @now, now) and @reported(key) == state
+  claim @now == max(old @now, now)
+
+  // A stale report changes nothing, and any other is recorded.
+  claim if is_stale { @changes_nothing(old self) } else { @reported(key) == state }
+  claim is_stale or @down_as_of(key) == (old self).down_after_report(key, state, now)
+
   claim every other: K {
     other == key or @reported(other) == (old self).reported(other)
   }
@@ -158,9 +173,10 @@ pub fn Damper.report(edit self, key: K, parent: P?, state: State, now: Monotonic
   claim @withholds_only_if_needed() and @is_first_release(result.next_release)
 
   // A change is charged to its key or to a wave, and never to both. Any other report is free.
-  claim @charges_report(old self, key, parent, state)
+  claim is_stale or @charges_report(old self, key, parent, state)
   claim @shows_one_payer(old self, key, parent)
-  claim if (old self).counts_every_charge()
+  claim if not is_stale
+      and (old self).counts_every_charge()
       and parent is some(name)
       and (old self).reported(key) is some(was)
       and was != state {
@@ -179,9 +195,10 @@ pub fn Damper.report(edit self, key: K, parent: P?, state: State, now: Monotonic
     }
   }
 
-  // Only a key's own fall starts the time for which it stays in service.
+  // Only a key's own fall starts the time for which it stays in service, and only its own times
+  // decide which of its reports are stale.
   claim @keeps_falls(old self, but: key)
-  claim @fell_at(key) == @fall_after_report(old self, key, state)
+  claim is_stale or @fell_at(key) == @fall_after_report(old self, key, state)
 
   if state == :up and @keys.get(key)?.down_as_of is some(latest) and now < latest {
     return @advance(now)
@@ -193,7 +210,7 @@ pub fn Damper.report(edit self, key: K, parent: P?, state: State, now: Monotonic
   // published by the same call that says the key is down.
   before = @published(key)
   @record(key, parent, state)
-  if state == :down { known(edit @keys, key).note_down(now) }
+  if state == :down { @note_down(key, now) }
   var changes = List<Change<K>>()
   if @published(key) != before { changes.push(Change { key, state }) }
   changes.append(@release_due())
@@ -217,6 +234,7 @@ pub fn Damper.advance(edit self, now: MonotonicTime) -> Update<K> {
   claim @charges_nobody(old self) and @remembers_waves(old self)
   claim every key: K { @parent(key) == (old self).parent(key) }
   claim @keeps_falls(old self, but: none)
+  claim if now <= old @now { @changes_nothing(old self) }
 
   @move_clock(now)
   changes = @release_due()
@@ -409,6 +427,8 @@ fn Damper.record(edit self, key: K, parent: P?, state: State) {
   claim @charges_report(old self, key, parent, state) and @remembers_waves(old self)
   claim @keeps_falls(old self, but: key)
   claim @fell_at(key) == @fall_after_report(old self, key, state)
+  claim @down_as_of(key)
+    == if (old self).reported(key) == state { (old self).down_as_of(key) } else { none }
   claim if (old self).counts_every_charge() { @counts_every_charge() }
   claim if (old self).counts_every_charge()
       and parent is some(name)
@@ -436,6 +456,24 @@ fn Damper.record(edit self, key: K, parent: P?, state: State) {
   }
 }
 
+fn Damper.note_down(edit self, key: K, time: MonotonicTime) {
+  proved require @reported(key) == :down and time <= @now
+
+  claim never panics
+  claim @down_as_of(key) == (old self).down_after_report(key, :down, time)
+  claim @keeps_other_keys(old self, key) and @keeps_last_waves(old self)
+  claim every other: K {
+    @standing(other) == (old self).standing(other)
+      and @parent(other) == (old self).parent(other)
+      and @fell_at(other) == (old self).fell_at(other)
+      and identical(@account(other), (old self).account(other))
+  }
+
+  claim if (old self).counts_every_charge() { @counts_every_charge() }
+
+  known(edit @keys, key).note_down(time)
+}
+
 // Records a change, and charges it to either the key or its parent.
 fn Damper.flip(edit self, key: K, state: State) {
   proved require @keys.has(key) and @keys[key].phase.reported != state
@@ -455,6 +493,7 @@ fn Damper.flip(edit self, key: K, state: State) {
   claim @charges_change(old self, key, @parent(key), state) and @remembers_waves(old self)
   claim @keeps_falls(old self, but: key)
   claim @fell_at(key) == if state == :down { @now } else { none }
+  claim @down_as_of(key) is none
   claim if (old self).counts_every_charge() { @counts_every_charge() }
   claim if (old self).counts_every_charge() and @parent(key) is some(name) {
     @blames_by_quorum(old self, key, name, state)
@@ -470,8 +509,21 @@ fn Damper.flip(edit self, key: K, state: State) {
   }
 
   spec turned = self
+  prove @keeps_falls(old self, but: key)
+  prove if verdict is :began(_, siblings) {
+    every other in siblings {
+      (old self).has_recent_charge(other, state, @now)
+        and identical(@account_without(other, state), (old self).account_without(other, state))
+    }
+  }
+
   if verdict is :began(wave, siblings) { @refund(siblings, state, wave) }
-  prove @remembers_waves(turned)
+  prove @remembers_waves(turned) and @keeps_falls(turned, but: none)
+  prove if verdict is :began(wave, siblings) {
+    every other: K {
+      other == key or (@last_wave(other, state) == wave) == siblings.has(other)
+    }
+  }
 
   prove if verdict is :began(_, _) and @parent(key) is some(name) {
     @begins_wave(old self, key, name, state)
@@ -495,6 +547,7 @@ fn Damper.turn(edit self, key: K, state: State) -> Verdict<K> {
   }
 
   claim @fell_at(key) == if state == :down { @now } else { none }
+  claim @down_as_of(key) is none
   claim @keeps_other_keys(old self, key)
   claim if result is :began(_, siblings) {
     not siblings.has(key) and @can_refund_each(siblings, state)
@@ -597,7 +650,7 @@ fn Damper.refund_key(edit self, key: K, state: State, wave: WaveNumber) {
 
   claim @keeps_other_keys(old self, key) and @keeps_parents(old self)
   claim @parents.adds_no_suspect(old @parents, but: (key, state))
-  claim @fell_at(key) == (old self).fell_at(key)
+  claim @keeps_fall(old self, key)
   claim @counts_charge(key, state)
   claim every other: K {
     every to: State {
@@ -686,10 +739,12 @@ fn Damper.release_due(edit self) -> List<Change<K>> {
   }
 
   claim if (old self).counts_every_charge() { @counts_every_charge() }
+  claim if (old self).has_nothing_due() { identical(self, old self) }
 
   var changes = List<Change<K>>()
   while @first_release() is some(timer) and timer.time <= @now {
     decreases @schedule.size()
+    invariant if (old self).has_nothing_due() { identical(self, old self) }
     invariant every key: K { @reported(key) == (old self).reported(key) }
     invariant every change in changes { change.state == :up }
     invariant lists_the_news(changes, old self, self)
@@ -740,7 +795,7 @@ fn Damper.move(edit self, key: K, parent: P?) {
   claim never panics except [out_of_room]
   claim every other: K { @standing(other) == (old self).standing(other) }
   claim @parent(key) == parent and @charges_nobody(old self) and @keeps_last_waves(old self)
-  claim @keeps_other_keys(old self, key) and @fell_at(key) == (old self).fell_at(key)
+  claim @keeps_other_keys(old self, key) and @keeps_fall(old self, key)
 
   claim every name: P {
     (old self).parent(key) == name or @parents.keeps_waves(old @parents, name)

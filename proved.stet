@@ -73,21 +73,42 @@ pub fn newest_down_stands(
 
   _ = named.report(key, parent, :down, time)
   for call in calls {
-    match call {
-      :report(other, under, state, now) => {
-        if other == key and state == :up and now >= time { return true }
-        _ = named.report(other, under, state, now)
-      }
-      :advance(now) => _ = named.advance(now)
-      :pardon(name, now) => _ = named.pardon(name, now)
-      :forget(other) => {
-        if other == key { return true }
-        named.forget(other)
-      }
-      :set_quorum(name, quorum) => named.set_quorum(name, quorum) catch _ {}
-      :clear_quorum(name) => named.clear_quorum(name)
-    }
+    invariant is_down_as_of(named, key, time)
+
+    if call.supersedes(key, time) { return true }
+    make(edit named, call)
   }
 
   named.published(key) == :down
+}
+
+fn Call.supersedes(self, key: Text, time: MonotonicTime) -> Bool {
+  match self {
+    :report(other, _, state, now) => other == key and state == :up and now >= time
+    :forget(other) => other == key
+    else => false
+  }
+}
+
+fn make(edit named: Named, call: Call) {
+  claim every key: Text {
+    every time: MonotonicTime {
+      if is_down_as_of(old named, key, time) and not call.supersedes(key, time) {
+        is_down_as_of(named, key, time)
+      }
+    }
+  }
+
+  match call {
+    :report(key, parent, state, now) => _ = named.report(key, parent, state, now)
+    :advance(now) => _ = named.advance(now)
+    :pardon(parent, now) => _ = named.pardon(parent, now)
+    :forget(key) => named.forget(key)
+    :set_quorum(parent, quorum) => named.set_quorum(parent, quorum) catch _ {}
+    :clear_quorum(parent) => named.clear_quorum(parent)
+  }
+}
+
+spec fn is_down_as_of(named: Named, key: Text, time: MonotonicTime) -> Bool {
+  named.reported(key) == :down and named.down_as_of(key) is some(latest) and latest >= time
 }

@@ -105,6 +105,12 @@ pub fn Entry.flip(edit self, wave: WaveNumber?, fall: Fall?, now: MonotonicTime,
 
 // Keeps the time that a report of down carried, if it's the latest so far.
 pub fn Entry.note_down(edit self, time: MonotonicTime) {
+  claim every policy: Policy {
+    if (old self).is_valid(policy) { @is_valid(policy) }
+  }
+
+  claim every state: State { @refund_time(state) == (old self).refund_time(state) }
+
   @down_as_of = max(@down_as_of else time, time)
 }
 

@@ -39,6 +39,38 @@ pub spec fn lists_the_news<K: Key + Copy + Owned, P: Key + Copy + Owned>(
     }
 }
 
+// Which reports are stale.
+
+// The latest time that a report of down has carried since the key last went down.
+pub spec fn Damper.down_as_of(self, key: K) -> MonotonicTime? { (try @keys.get(key)).down_as_of }
+
+pub spec fn Damper.is_stale(self, key: K, state: State, time: MonotonicTime) -> Bool {
+  state == :up and @reported(key) == :down and @down_as_of(key) is some(latest) and time < latest
+}
+
+spec fn Damper.down_after_report(
+  self,
+  key: K,
+  state: State,
+  time: MonotonicTime,
+) -> MonotonicTime? {
+  if state == :up { return none }
+  if @reported(key) == :down and @down_as_of(key) is some(was) { max(was, time) } else { time }
+}
+
+// Between calls nothing is due, so this then covers the keys too.
+spec fn Damper.changes_nothing(self, before: Damper<K, P>) -> Bool {
+  @now == before.now
+    and identical(@parents, before.parents)
+    and if before.has_nothing_due() { identical(@keys, before.keys) }
+}
+
+pub spec fn Damper.has_nothing_due(self) -> Bool {
+  every key: K {
+    if @release_time(key) is some(time) { time > @now }
+  }
+}
+
 // When a key is released.
 
 // The key has been quiet for `max_hold`, or neither it nor its parent is holding.
@@ -115,7 +147,12 @@ spec fn place_for<K: Key + Copy + Owned, P: Key + Copy + Owned>(
 spec fn Damper.fell_at(self, key: K) -> MonotonicTime? { (try @keys.get(key)).fall?.0 }
 
 spec fn Damper.keeps_falls(self, before: Damper<K, P>, but: K?) -> Bool {
-  every key: K { but == key or @fell_at(key) == before.fell_at(key) }
+  every key: K { but == key or @keeps_fall(before, key) }
+}
+
+// When the key fell, and when it was last found down, are as they were.
+spec fn Damper.keeps_fall(self, before: Damper<K, P>, key: K) -> Bool {
+  @fell_at(key) == before.fell_at(key) and @down_as_of(key) == before.down_as_of(key)
 }
 
 spec fn Damper.fall_after_report(
@@ -302,7 +339,7 @@ spec fn Damper.refunded(
   @keeps_parents(before) and every key: K {
     @standing(key) == before.standing(key)
       and @parent(key) == before.parent(key)
-      and @fell_at(key) == before.fell_at(key)
+      and @keeps_fall(before, key)
       and (siblings.has(key) or identical(@keys.get(key), before.keys.get(key)))
       and identical(
         @account(key),
