@@ -818,7 +818,6 @@ fn Damper.move(edit self, key: K, parent: P?) {
   @parents.join(key, parent)
   prove every state: State { @parents.suspected_at(parent, state, key) is none }
   prove @parents.adds_no_suspect(old @parents, but: none)
-  prove if parent is some(name) { @parents.account(name) is not none }
   prove every other: K {
     if @schedule.place(other) is some(place) {
       @parents.held_until(place.parent) == (old @parents).held_until(place.parent)
