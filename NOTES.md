@@ -1,7 +1,7 @@
 # Notes
 
 ## Open questions
-- Should a pardon also release a key that's in a hold of its own? The ticket says that the parent's withheld keys come back at once, but rule 6 forbids that for a key that hasn't cooled, and the ticket leaves each key's points alone. So such a key stays withheld until it cools or reaches `max_hold`. To bring it back sooner, forget it and report it again.
+None.
 
 ## Rules that must always hold
 1. When my key goes down, listeners know at once. Only a recovery is ever withheld.
@@ -49,7 +49,7 @@
 - A report that names another parent, or none, moves the key, however late it is, unless it's stale. The key keeps its own penalty, and leaves its old parent's hold behind.
 - Once a key has moved or been forgotten, its earlier changes count toward no new wave, even if it comes back.
 - A parent's penalty is forgotten when its last key moves or is forgotten. Forgetting a key publishes nothing.
-- A pardon releases each of the parent's withheld keys that has no hold of its own. Its update lists the releases that were already due first, and then those.
+- A pardon releases each of the parent's withheld keys that has no hold of its own, and the others stay withheld. Its update lists the releases that were already due first, and then those.
 - A pardoned parent's later charges start from nothing, so its next hold is a first offense, with the normal half-life.
 - A pardon leaves waves as they are. One that's open can still be joined for free, changes that count toward a wave go on counting, and what the parent had paid for isn't charged back to its keys.
 - A pardoned parent keeps its keys and its own quorum. If it's also reported as a key, it keeps its penalty in that role.

@@ -39,9 +39,9 @@ That prints up, down, up and down at once, and the last up three seconds later. 
 | Call | What it does |
 |-|-|
 | `Damper.new(policy)` | Makes a damper, or fails with a `PolicyError` that names a bad setting. |
-| `report(key, parent, state, now)` | Records `:up` or `:down`, unless the report is [stale](#late-reports), and returns an `Update`. `parent` may be `none`. |
+| `report(key, parent, state, now)` | Records `:up` or `:down`, unless the report is [stale](#late-reports), and returns an `Update`. `parent` is `none` for a key that has no parent. |
 | `advance(now)` | Releases the keys that are due, and returns an `Update`. |
-| `pardon(parent, now)` | Clears a repaired parent's points, offenses and hold, and returns an `Update` with the keys that it was withholding, after any that were already due. A key that's in a hold of its own stays withheld. With no keys or nothing to pardon, it's just an `advance`. |
+| `pardon(parent, now)` | Clears a repaired parent's points, offenses and hold, and returns an `Update` with the keys that it was withholding, after any that were already due. A key that's in a hold of its own [stays withheld](#what-a-pardon-leaves-withheld). With no keys or nothing to pardon, it's just an `advance`. |
 | `next_release()` | Says when to call `advance`. Each `Update` has this too. |
 | `published(key)`, `status(key)`, `parent_penalty(parent)` | Show what was published, and who is charged with what. |
 | `parent_quorum(parent)` | Shows how many keys a parent has `in_service`, its `quorum`, and whether that `is_own`, as of the latest time given. The parent needn't have keys. |
@@ -50,6 +50,8 @@ That prints up, down, up and down at once, and the last up three seconds later. 
 | `forget(key)` | Drops a key. Keys are kept until you do. |
 
 Publish every change in every `Update`, since a report on one key may release others, and reset your timer after each. Keys have to be unique across parents. The package reads no clock and keeps everything in memory.
+
+**Every report has to name the key's parent.** `none` doesn't mean "unknown". Like another parent's name, it moves the key, which leaves its old parent's hold and may be published at once. When a parent's last key leaves, its penalty goes too, and reporting the keys under it again doesn't bring that back. So if a source doesn't know a key's parent, look it up before you report.
 
 All times must come from one monotonic clock. A time that's far in the future is accepted, since it looks like a long quiet spell, and every hold that would have ended by then ends at once. The damper's clock then stands still until yours catches up. Meanwhile no points decay, no hold ends and `max_hold` doesn't start to run. So after one time that's a day ahead, a key that flaps is withheld for that whole day, and then for its hold or `max_hold`. No window passes either, so all of that day's changes can make waves together, and are kept in memory.
 
@@ -80,6 +82,12 @@ In every other way, a time that's earlier than one already given counts as that 
 - **A late backlog is charged as if it had all just happened.** Outages that were hours apart can then earn a hold. To avoid that, report just each key's newest reading.
 - **After a report of down with a time in the far future, that key's recoveries are stale until then,** or until it's forgotten. They aren't withheld, so neither `max_hold` nor a pardon brings the key back.
 
+## What a pardon leaves withheld
+
+**A pardon can release nothing,** even if the parent caused every outage. Ports that recover too far apart for a wave pay for their own recoveries, and earn holds of their own, which a pardon leaves alone. `status` shows whether a key is in one. To bring such a key back at once, `forget` it and report it again.
+
+**A pardon covers one level.** Pardoning a rack brings back its switches, but not their ports. To bring those back, pardon each switch too.
+
 ## Parents of mixed sizes
 
 Among 2,000 lines, three often change together by chance, but a `quorum` that's high enough for them would never blame an 8-port router. So set a `share`, and give any parent that it doesn't suit its own quorum.
@@ -104,6 +112,8 @@ fn main() {
 That prints quorums of 3, 12, 500 and 64.
 
 **If a large parent's keys change too slowly for its quorum to be met inside `window`, each pays for itself,** and the parent is never blamed. With the default window, node1 needs 500 changes in 2 s, so a reboot that's reported at 100 lines a second is charged to its lines. If your reports come that slowly, lengthen `window`, or give that parent a lower quorum of its own.
+
+**When a parent's hold begins on a recovery, the keys that were reported before its quorum was met are already published,** and aren't taken back. With a `share` of 25 and 2,000 lines, that's 499 of them. A lower quorum lets fewer through.
 
 Unused ports don't count. A key is in service while it's reported up, withheld or not, and for `idle_after` or `window` after its latest fall, whichever is longer. One that has only ever been reported down isn't. So when all of a parent's keys have been down for longer than that, its share comes to nothing, and grows again as they recover.
 

@@ -141,7 +141,7 @@ pub fn Damper.new(policy: Policy = Policy {}) -> Damper<K, P> fails PolicyError 
 //
 // A key's first report is published and costs nothing. Nor does repeating its state cost anything,
 // so it's safe to report every poll. Naming another parent, or none, moves the key with its own
-// penalty.
+// penalty, so every report has to name the key's parent.
 //
 // A report of up is stale if the key is down, and `now` is earlier than that of any report of down
 // since it went down. A stale report does just what `advance` would. In every other way, a time

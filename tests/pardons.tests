@@ -126,6 +126,35 @@ test "a port that's in a hold of its own stays withheld until it cools" {
   expect ports.advance(at(150s)).changes == [up("A1")]
 }
 
+test "a pardon releases no port that recovered too late for a wave, but forgetting one does" {
+  var ports = ports_named(on_a)
+  for fall in [10s, 30s, 50s, 70s] {
+    report(edit ports, on_a, :down, fall)
+    for index, name in on_a.words().list() {
+      report(edit ports, name, :up, fall + (index + 1) * 3s)
+    }
+  }
+
+  pardoned = ports.pardon("A", at(90s))
+  expect pardoned.changes == [] and is_near(pardoned.next_release, 190.8s)
+  ports.forget("A1")
+  update = ports.report("A1", "A", :up, at(90s))
+  expect update.changes == [up("A1")] and is_near(update.next_release, 193.8s)
+  expect have_nothing(ports, "A1")
+}
+
+test "a rack's pardon brings back its switches, and each switch's brings back its ports" {
+  var ports = Ports.new()
+  for step, state in [State.up, :down, :up, :down, :up] {
+    for name in "A B C".words() { _ = ports.report(name, "rack", state, at(step * 10s)) }
+    report(edit ports, "{on_a} {on_b}", state, step * 10s)
+  }
+
+  expect are_recoveries(ports.pardon("rack", at(50s)).changes, "A B C")
+  expect are_recoveries(ports.pardon("A", at(50s)).changes, on_a)
+  expect are_recoveries(ports.pardon("B", at(50s)).changes, on_b)
+}
+
 test "a wave that's open stays open" {
   var ports = ports_named(on_a)
   report(edit ports, "A1 A2 A3", :down, 10s)

@@ -166,3 +166,18 @@ test "a slow reboot in which each port bounces as it comes up is four waves" {
 
   expect ports.parent_penalty("switch")?.points.round() == 4000.0
 }
+
+test "ports that are reported with no parent leave their switch's hold, and the last erases it" {
+  var ports = Ports.new()
+  for step, state in [State.up, :down, :up, :down, :up] {
+    _ = report(edit ports, "a b c d", state, step * 10s)
+  }
+
+  for name in "a b c d".words() {
+    expect ports.published(name) == :down and ports.parent_penalty("switch")?.is_holding == true
+    expect ports.report(name, none, :up, at(41s)).changes == [up(name)]
+  }
+
+  expect report(edit ports, "a b c d", :up, 42s) == []
+  expect ports.parent_penalty("switch") == Penalty { points: 0.0, offenses: 0, is_holding: false }
+}

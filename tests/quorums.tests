@@ -107,6 +107,16 @@ test "eleven ports of 48 pay for themselves, and a twelfth makes it the switch's
   expect is_released_near(ports, 12, 154.9s)
 }
 
+test "when a hold begins on a recovery, the ports before the quorum are already published" {
+  (share, published) = each((25, 499), (0, 2))
+  var ports = switch_with(0, Policy { share })
+  for step, state in [State.down, :up, :down, :up] {
+    report(edit ports, 1, 2000, state, step * 10s)
+  }
+
+  for port in 1..=2000 { expect (ports.published(port) == :up) == (port <= published) }
+}
+
 test "ports that never came up don't raise the quorum" {
   var ports = switch_with(6)
   report(edit ports, 7, 48, :down, 0s)
