@@ -28,6 +28,7 @@ None.
 - A fall isn't published again when the recovery before it was withheld, since listeners were last told "down".
 - Points have no ceiling. A hold lasts until they've decayed to `release_level`, or a parent's until it's pardoned, and is shown as holding until then.
 - `max_hold` runs from a key's own last change, whatever its siblings do. It ends neither the key's hold nor its parent's, so a later recovery during that hold is withheld again.
+- A past offender that keeps dropping can stay withheld for good, however short its drops are, if it never cools and is never quiet for `max_hold`.
 - A charge during a hold lengthens it, and isn't a new offense. Forgiveness counts from when the hold ends.
 - A hold that's too long for the clock lasts to the end of time. At that last instant nothing is held.
 - A hold counts as an offense even if the key stays down all through it. Parents learn and are forgiven as keys are.
@@ -43,6 +44,7 @@ None.
 - Each change that's charged to its key counts toward a wave until `window` has passed, the last instant included, even if the key has changed again since.
 - A wave that begins takes one change from each of its keys: the latest to that state which is inside `window` and in no wave. The key's other changes go on counting toward further waves, even if it's the key that began this one.
 - The first keys of a wave are charged until the quorum is reached, and then refunded. That leaves a key as if the change had cost nothing, in its points, holds and offenses. Its other charges keep their own times, and its quiet time doesn't change.
+- A refund can leave a key with another offense and a later release, if without that charge its hold would have ended and a new one begun.
 - A recovery that has been published is never taken back, even if it turns out to be in the wave that takes the parent over the limit.
 - A wave stays open while each new key joins within `window` of the last, even if later waves have begun.
 - A change joins the oldest open wave that began after the last one that its key was in, under any parent. So a key joins each wave only once, even if it moves, and its further changes are its own unless they make a new wave.

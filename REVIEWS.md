@@ -1,5 +1,7 @@
 # Reviews
 
+The owner has since settled every case below. A late report of up no longer undoes a fall, and the other answers stand. README.md and NOTES.md give the rules.
+
 ## 2027-01-07, at a13c4cf
 
 **I found no bug.**

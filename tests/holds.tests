@@ -124,3 +124,18 @@ test "a hold that's too long for the clock lasts to the end of time" {
   expect report(edit ports, "a", :up, end - 1us - at(0s)) == []
   expect ports.next_release() == end
 }
+
+test "a past offender that keeps dropping stays withheld, though a port with no past doesn't" {
+  (offenses, recoveries) = each((4, 0), (0, 160))
+  var ports = all_up(Policy {}), published = 0
+  for spell in 1..=offenses {
+    for state in [State.down, :up, :down, :up] { _ = report(edit ports, "a", state, spell * 30m) }
+  }
+
+  for drop in 1..=160 {
+    _ = report(edit ports, "a", :down, 2h + drop * 9m)
+    published += report(edit ports, "a", :up, 2h + drop * 9m + 1s).size
+  }
+
+  expect published == recoveries
+}

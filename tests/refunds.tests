@@ -79,6 +79,16 @@ test "a wave takes a port's latest outage, and the earlier one keeps its time" {
   expect ports.published(1) == :up
 }
 
+test "a refund that splits a hold in two adds an offense, and puts off the release" {
+  var ports = switch_with(3, Policy { penalty: 2000 })
+  outages(edit ports, 1, 1, 10s)
+  _ = ports.report(1, "switch", :down, at(154s))
+  _ = ports.report(1, "switch", :up, at(155s))
+  expect penalty(ports, 1).offenses == 1 and is_released_near(ports, 1, 314.3s)
+  for port in 2..=3 { _ = ports.report(port, "switch", :down, at(155.5s)) }
+  expect penalty(ports, 1).offenses == 2 and is_released_near(ports, 1, 379.9s)
+}
+
 test "the outages of a port that has moved count toward no wave" {
   var ports = switch_with(3)
   for port in 1..=2 { outages(edit ports, port, 3, 10s) }
