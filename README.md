@@ -75,7 +75,7 @@ A change takes logarithmic time on average, whatever the policy. So does a pardo
 
 Give each report the time when its reading was taken. Then if a trap says that a port is down at 10 s, and a slow poll then says that it was up at 9 s, the port stays down.
 
-A report of up is *stale* if its key is reported down, and its time is earlier than that of any report of down since the key last went down. That includes the fall itself, a first report of down, and repeats. The times are compared as you gave them, and only that key's count. Equal times go by the order of the calls. A stale report isn't an error, and does just what an `advance` would. It doesn't change, charge or move its key, and it's in no wave. Forgetting a key forgets its times.
+A report of up is *stale* if its key is reported down, and its time is earlier than that of any report of down since the key last went down. That includes the fall itself, a first report of down, and repeats. The times are compared as you gave them, and other keys' times don't matter. Equal times go by the order of the calls. A stale report isn't an error, and does just what an `advance` would. It doesn't change, charge or move its key, and it's in no wave. Forgetting a key forgets its times.
 
 In every other way, a time that's earlier than one already given counts as that one. So the rule has limits:
 - **A late fall is still published,** even if it's older than the key's recovery, since a report of down is never stale. The key stays down until it's reported up again.
@@ -156,4 +156,4 @@ Three limits apply throughout:
 - That a pardoned parent's next hold is a first offense with the normal half-life, which rests on decay.
 - Speed and memory. test/load.stet runs a parent with 100,000 keys, test/scaling.stet tries high quorums and long windows, test/bursts.stet refunds 100,000 changes by one key, test/service.stet has 100,000 keys go out of service together, and test/pardons.stet pardons a parent with 100,000 keys. Another test has a key flap for three days.
 
-Generated histories are compared with a slow model that keeps one payer for each change, and their holds are also checked against the points that are shown. They include late reports. Others just count changes and charges, to check that every change is paid for, and that inside one window each key and its parent pay for exactly what they should, wherever the quorum comes from, and that pardons don't change who pays. There are also tests of extreme policies and times. slow/import.sh, which the gate doesn't run, adds the package to a new program with its own key types, and releases that.
+Generated histories, which include late reports, are compared with a slow model that keeps one payer for each change, and their holds are also checked against the points that are shown. Others just count changes and charges, to check that every change is paid for, and that inside one window each key and its parent pay for exactly what they should, wherever the quorum comes from, and that pardons don't change who pays. There are also tests of extreme policies and times. slow/import.sh, which the gate doesn't run, adds the package to a new program with its own key types, and releases that.
