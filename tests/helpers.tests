@@ -18,6 +18,11 @@ pub fn is_near(time: MonotonicTime?, elapsed: Duration) -> Bool {
 pub fn up(key: Str) -> Change<Text> { Change { key, state: :up } }
 pub fn down(key: Str) -> Change<Text> { Change { key, state: :down } }
 
+// The names of a range of ports, such as "1 2 3".
+pub fn numbered(first: Int, last: Int) -> Text {
+  List.filled_by(last - first + 1, index => "{first + index}").join(" ")
+}
+
 // A damper whose ports were first reported up at 0s.
 pub fn ports_up(names: Str, policy: Policy = Policy {}) -> Ports {
   var ports = Ports.new(policy)
@@ -48,6 +53,15 @@ fn switch_of(name: Str) -> Text {
 // The ports fall and recover together twice, all at one time. If they were up, that's four changes.
 pub fn flap(edit ports: Ports, names: Str, elapsed: Duration) {
   for state in [State.down, :up, :down, :up] { report(edit ports, names, state, elapsed) }
+}
+
+// Each port has all of its outages before the next port has any, all at one time.
+pub fn outages(edit ports: Ports, names: Str, count: Int, elapsed: Duration) {
+  for name in names.words() {
+    for _ in 0..count {
+      for state in [State.down, :up] { report(edit ports, name, state, elapsed) }
+    }
+  }
 }
 
 // The ports fall 10s and 30s after `start`, and recover 20s and 40s after it.
