@@ -1,7 +1,9 @@
-// Holds that outlast max_hold, on a switch with the ports a, b, c and d.
+// Holds on a switch with four ports, and above all those that outlast max_hold.
 
 import damper { Penalty, Policy, State, Update }
-import ./helpers { Ports, at, down, flap, port_penalty, ports_up, report, switch_penalty, up }
+import ./helpers {
+  Ports, at, down, flap, is_near, port_penalty, ports_up, report, switch_penalty, up,
+}
 
 // 4000 points take 1200s to cool, which is four times max_hold.
 const slow = Policy { half_life: 600s, max_hold: 300s, release_level: 1000 }
@@ -113,4 +115,15 @@ test "a past offender that keeps dropping stays withheld, though a port with no 
   }
 
   expect published == recoveries
+}
+
+test "a hold is an offense even if the port stays down all through it" {
+  var ports = ports_up("1 2 3 4")
+  for step, state in [State.down, :up, :down] { report(edit ports, "1", state, (step + 1) * 10s) }
+  expect port_penalty(ports, "1").is_holding and port_penalty(ports, "1").offenses == 1
+  expect ports.next_release() is none
+  expect report(edit ports, "1", :up, 600s) == [up("1")]
+  expect report(edit ports, "1", :down, 610s) == [down("1")]
+  expect report(edit ports, "1", :up, 620s) == []
+  expect port_penalty(ports, "1").offenses == 2 and is_near(ports.next_release(), 841s)
 }

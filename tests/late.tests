@@ -1,7 +1,9 @@
 // Reports that arrive after later ones, as from a slow poll.
 
 import damper { Update }
-import ./helpers { at, down, is_near, port_penalty, ports_up, report, switch_penalty, up }
+import ./helpers {
+  at, bad_spell, down, is_near, port_penalty, ports_up, report, switch_penalty, up,
+}
 
 test "a recovery that's older than the fall is ignored, and a newer one is published" {
   var ports = ports_up("1 2 3 4")
@@ -78,4 +80,25 @@ test "a late backlog is charged as if it had all just happened" {
   }
 
   expect port_penalty(ports, "1").is_holding == is_holding
+}
+
+test "a stale report still gives the next release, and a late fall calls that release off" {
+  var ports = ports_up("1 2 3 4")
+  bad_spell(edit ports, "1")
+  report(edit ports, "2", :down, 50s)
+  stale = ports.report("2", "switch", :up, at(9s))
+  expect stale.changes == [] and is_near(stale.next_release, 170.6s)
+  expect ports.report("1", "switch", :down, at(35s)) == Update { changes: [], next_release: none }
+  expect ports.advance(at(600s)).changes == []
+}
+
+test "neither a late move nor a pardon changes which reports are stale" {
+  var ports = ports_up("1 2 3 4")
+  report(edit ports, "1", :down, 10s)
+  _ = ports.report("1", "other", :down, at(5s))
+  _ = ports.pardon("other", at(11s))
+  expect ports.report("1", "other", :up, at(9s)).changes == []
+  expect ports.status("1")?.reported == :down
+  expect ports.report("1", "other", :up, at(12s)).changes == [up("1")]
+  expect port_penalty(ports, "1").points.is_near(1977.2, 0.05)
 }

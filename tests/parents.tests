@@ -2,7 +2,7 @@
 
 import damper { Change, Penalty, Policy, State }
 import ./helpers {
-  Ports, at, bad_spell, down, each_has, flap, nothing, port_penalty, ports_up, report,
+  Ports, at, bad_spell, down, each_has, flap, is_near, nothing, port_penalty, ports_up, report,
   switch_penalty, up,
 }
 
@@ -164,4 +164,34 @@ test "ports that are reported with no parent leave their switch's hold, and the 
 
   expect report(edit ports, "a b c d", :up, 42s) == []
   expect switch_penalty(ports) == nothing
+}
+
+test "a port that's new to a blamed switch is published at once, and leaves the hold as it was" {
+  var ports = ports_up("1 2 3 4")
+  bad_spell(edit ports, "1 2 3 4")
+  expect report(edit ports, "5", :up, 50s) == [up("5")] and each_has(ports, "5", nothing)
+  expect switch_penalty(ports).is_holding and switch_penalty(ports).points.is_near(3021.7, 0.05)
+  expect is_near(ports.next_release(), 170.6s)
+}
+
+test "a switch that offends again is held for longer, unless it has been forgiven first" {
+  (start, offenses, release) = each((3600s, 2, 3908.4s), (3800s, 1, 3970.6s))
+  var ports = ports_up("1 2 3 4")
+  bad_spell(edit ports, "1 2 3 4")
+  bad_spell(edit ports, "1 2 3 4", start)
+  expect switch_penalty(ports).offenses == offenses and is_near(ports.next_release(), release)
+}
+
+test "a fall that begins a switch's hold keeps back a port whose release was overdue" {
+  var ports = ports_up("1 2 3 4")
+  flap(edit ports, "1", 10s)
+  expect is_near(ports.status("1")?.release_at, 154.9s)
+  report(edit ports, "2 3 4", :down, 140s)
+  report(edit ports, "2 3 4", :up, 145s)
+  report(edit ports, "2 3", :down, 154s)
+  expect not switch_penalty(ports).is_holding
+  expect (copy ports).advance(at(155s)).changes == [up("1")]
+
+  expect report(edit ports, "4", :down, 155s) == [down("4")] and switch_penalty(ports).is_holding
+  expect is_near(ports.status("1")?.release_at, 266.9s)
 }
