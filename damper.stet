@@ -15,20 +15,21 @@ must only panic explicitly
 must terminate
 
 import ./src/account as accounts { Account, no_penalty }
-import ./src/entry as entries { Entry, Phase }
+import ./src/entry { Entry, Phase }
 import ./src/open_waves { WaveNumber }
 import ./src/parents { Parents }
 import ./src/policy as policies
 import ./src/room { out_of_room }
 import ./src/schedule { Place, Schedule, Wait }
 import ./src/service { Post, Service, post_under }
+import ./src/state as states
 import ./src/timers { Timer }
 import ./src/waves { Verdict }
 
 pub type Penalty = accounts.Penalty
 pub type Policy = policies.Policy
 pub type PolicyError = policies.PolicyError
-pub type State = entries.State
+pub type State = states.State
 
 pub data Change<K> { key: K, state: State }
 

@@ -5,8 +5,7 @@ import ./charges { Charges, account_for, without_last }
 import ./open_waves { WaveNumber }
 import ./policy { Policy, service_after_fall }
 import ./service { Fall }
-
-pub type State = up | down
+import ./state { ByState, State }
 
 // There's no phase in which a key is down but is published as up.
 pub table Phase | reported: State | published: State {
@@ -30,12 +29,10 @@ pub type Entry<P: Owned> {
 
   // The first keys of a wave are charged before anyone can tell that it's a wave. So these are the
   // times of the falls and the recoveries that a wave may yet take, oldest first.
-  falls: Deque<MonotonicTime> = Deque(),
-  recoveries: Deque<MonotonicTime> = Deque(),
+  refundable: ByState<Deque<MonotonicTime>> = ByState { down: Deque(), up: Deque() },
 
   // The last wave of falls and of recoveries that the key was in, under any parent.
-  fall_wave: WaveNumber = 0,
-  recovery_wave: WaveNumber = 0,
+  last_waves: ByState<WaveNumber> = ByState { down: 0, up: 0 },
 }
 
 // A key begins in the state of its first report, which is published and isn't charged.
@@ -47,9 +44,7 @@ pub fn Entry.new(take parent: P?, state: State, now: MonotonicTime) -> Entry<P> 
 
 pub fn Entry.account(self) -> Account { @charges.account }
 
-pub fn Entry.last_wave(self, state: State) -> WaveNumber {
-  if state == :down { @fall_wave } else { @recovery_wave }
-}
+pub fn Entry.last_wave(self, state: State) -> WaveNumber { @last_waves.of(state) }
 
 pub fn Entry.is_in_service(self, now: MonotonicTime, policy: Policy) -> Bool {
   @phase != :down or @fall is some((time, _)) and now - time <= service_after_fall(policy)
@@ -59,7 +54,7 @@ pub fn Entry.is_in_service(self, now: MonotonicTime, policy: Policy) -> Bool {
 pub fn Entry.next_refund(self, state: State) -> MonotonicTime? {
   claim result == @refund_time(state)
 
-  @refundable(state).last()
+  @refundable.of(state).last()
 }
 
 // Records a change to the other state, which is charged unless it's in a wave. A recovery is
@@ -98,7 +93,7 @@ pub fn Entry.flip(edit self, wave: WaveNumber?, fall: Fall?, now: MonotonicTime,
   @fall = fall
   @down_as_of = none
   match wave {
-    some(number) => @enter_wave(@phase.reported, number)
+    some(number) => @last_waves.of(@phase.reported) = number
     none => @charge(@phase.reported, now, policy)
   }
 }
@@ -138,9 +133,9 @@ pub fn Entry.refund(edit self, state: State, wave: WaveNumber, policy: Policy) -
 
   // The key's other changes can still be refunded.
   claim every to: State {
-    before = (old self).refundable(to).items()
+    before = (old self).refundable.of(to).items()
     if result {
-      @refundable(to).items() == if to == state { before[..before.size - 1] } else { before }
+      @refundable.of(to).items() == if to == state { before[..before.size - 1] } else { before }
     }
   }
 
@@ -152,9 +147,9 @@ pub fn Entry.refund(edit self, state: State, wave: WaveNumber, policy: Policy) -
     @last_wave(to) == if result and to == state { wave } else { (old self).last_wave(to) }
   }
 
-  time = @refundable(state).pop_back() else return false
+  time = @refundable.of(state).pop_back() else return false
   if not @charges.refund(time, policy) { return false }
-  @enter_wave(state, wave)
+  @last_waves.of(state) = wave
   true
 }
 
@@ -182,26 +177,18 @@ fn Entry.charge(edit self, state: State, now: MonotonicTime, policy: Policy) {
     }
   }
 
-  drop_older_than(edit @falls, policy.window, now)
-  drop_older_than(edit @recoveries, policy.window, now)
+  drop_older_than(edit @refundable.down, policy.window, now)
+  drop_older_than(edit @refundable.up, policy.window, now)
   @charges.settle_older_than(policy.window, now)
   @charges.add(now, policy)
-  @refundable(state).push_back(now)
+  @refundable.of(state).push_back(now)
   if @parent is none { @settle_all() }
 }
 
-fn Entry.enter_wave(edit self, state: State, wave: WaveNumber) {
-  if state == :down { @fall_wave = wave } else { @recovery_wave = wave }
-}
-
 fn Entry.settle_all(edit self) {
-  @falls.clear()
-  @recoveries.clear()
+  @refundable.down.clear()
+  @refundable.up.clear()
   @charges.settle_all()
-}
-
-fn Entry.refundable(self, state: State) -> edit Deque<MonotonicTime> {
-  if state == :down { @falls } else { @recoveries }
 }
 
 fn drop_older_than(edit times: Deque<MonotonicTime>, age: Duration, now: MonotonicTime) {
@@ -232,7 +219,7 @@ pub spec fn Entry.is_valid(self, policy: Policy) -> Bool {
 pub spec fn Entry.refund_time(self, state: State) -> MonotonicTime? {
   opaque
 
-  @refundable(state).items().last()
+  @refundable.of(state).items().last()
 }
 
 // What the key would be charged with if the change that `next_refund` names had cost it nothing.
@@ -244,7 +231,7 @@ pub spec fn Entry.account_without(self, state: State, policy: Policy) -> Account
 }
 
 spec fn Entry.refundable_count(self, state: State, time: MonotonicTime) -> Int {
-  @refundable(state).items().count_of(time)
+  @refundable.of(state).items().count_of(time)
 }
 
 spec fn keeps_recent(

@@ -1,35 +1,24 @@
 // What a damper knows about one parent.
 
 import ./account { Account }
-import ./entry { State }
 import ./open_waves { WaveNumber }
 import ./policy { Policy }
 import ./room { out_of_room }
+import ./state { ByState, State }
 import ./waves { Verdict, Waves }
 
 pub type Parent<K: Key + Copy + Owned> {
   pub readonly account: Account,
   pub readonly key_count: Size,
-  falls: Waves<K>,
-  recoveries: Waves<K>,
+  waves: ByState<Waves<K>>,
   keys: ProofOnly<SpecSet<K>>,
 }
-
-// The count is right, and no key that has left is still suspected.
-pub spec fn Parent.is_valid(self) -> Bool {
-  @key_count == @keys.size() and every key: K {
-    if @falls.is_suspect(key) or @recoveries.is_suspect(key) { @keys.has(key) }
-  }
-}
-
-pub spec fn Parent.has(self, key: K) -> Bool { @keys.has(key) }
 
 pub fn Parent.new() -> Parent<K> {
   Parent {
     account: Account.new(),
     key_count: 0,
-    falls: Waves.new(),
-    recoveries: Waves.new(),
+    waves: ByState { down: Waves.new(), up: Waves.new() },
     keys: proof_only(SpecSet<K>()),
   }
 }
@@ -50,8 +39,7 @@ pub fn Parent.judge(
     every sibling in siblings { sibling != key and @has(sibling) }
   }
 
-  edit waves = if state == :down { @falls } else { @recoveries }
-  verdict = waves.observe(key, last_wave, new_wave, quorum, now, policy)
+  verdict = @waves.of(state).observe(key, last_wave, new_wave, quorum, now, policy)
   if verdict is :began(_, _) { @account.charge(now, policy) }
   verdict
 }
@@ -59,8 +47,7 @@ pub fn Parent.judge(
 pub fn Parent.suspect(edit self, key: K, state: State, time: MonotonicTime) {
   claim if (old self).is_valid() and @has(key) { @is_valid() }
 
-  edit waves = if state == :down { @falls } else { @recoveries }
-  waves.suspect(key, time)
+  @waves.of(state).suspect(key, time)
 }
 
 pub fn Parent.pardon(edit self, now: MonotonicTime) { @account.pardon(now) }
@@ -77,20 +64,31 @@ pub inline fn Parent.remove_key(edit self, key: K) {
 
   @key_count = Size.of(@key_count - 1) else panic("a key leaves only a parent that it joined")
   @keys = proof_only(@keys.without(key))
-  @falls.remove(key)
-  @recoveries.remove(key)
+  @waves.down.remove(key)
+  @waves.up.remove(key)
 }
 
+// The claims above are written in terms of these definitions, which are never compiled.
+
+// The count is right, and no key that has left is still suspected.
+pub spec fn Parent.is_valid(self) -> Bool {
+  @key_count == @keys.size() and every key: K {
+    if @waves.down.is_suspect(key) or @waves.up.is_suspect(key) { @keys.has(key) }
+  }
+}
+
+pub spec fn Parent.has(self, key: K) -> Bool { @keys.has(key) }
+
 pub spec fn Parent.suspected_at(self, state: State, key: K) -> MonotonicTime? {
-  if state == :down { @falls.suspected_at(key) } else { @recoveries.suspected_at(key) }
+  @waves.of(state).suspected_at(key)
 }
 
 pub spec fn Parent.has_wave(self, state: State, wave: WaveNumber) -> Bool {
-  if state == :down { @falls.has(wave) } else { @recoveries.has(wave) }
+  @waves.of(state).has(wave)
 }
 
 pub spec fn Parent.last_joined_at(self, state: State, wave: WaveNumber) -> MonotonicTime? {
-  if state == :down { @falls.last_joined_at(wave) } else { @recoveries.last_joined_at(wave) }
+  @waves.of(state).last_joined_at(wave)
 }
 
 pub spec fn Parent.recent_keys(
@@ -99,9 +97,5 @@ pub spec fn Parent.recent_keys(
   now: MonotonicTime,
   policy: Policy,
 ) -> SpecSet<K> {
-  if state == :down {
-    @falls.recent_keys(now, policy)
-  } else {
-    @recoveries.recent_keys(now, policy)
-  }
+  @waves.of(state).recent_keys(now, policy)
 }

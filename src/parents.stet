@@ -2,11 +2,11 @@
 // may be none.
 
 import ./account { Account }
-import ./entry { State }
 import ./open_waves { WaveNumber }
 import ./parent { Parent }
 import ./policy { Policy }
 import ./room { out_of_room }
+import ./state { State }
 import ./waves { Verdict }
 
 pub type Parents<K: Key + Copy + Owned, P: Key + Copy + Owned> {
