@@ -94,7 +94,7 @@ pub type Damper<K: Key + Copy + Owned, P: Key + Copy + Owned> {
     @service.post(key)
       == if @keys.get(key) is some(entry) { post_for(entry, @now, @policy) } else { none }
   }
-  claim every _, entry in @keys { entry.phase == :down or entry.fall is none }
+  claim every _, entry in @keys { entry.phase == :down or entry.service_slot is none }
   claim every _, entry in @keys {
     if entry.down_as_of is some(time) { entry.phase == :down and time <= @now }
   }
@@ -198,7 +198,7 @@ pub fn Damper.report(edit self, key: K, parent: P?, state: State, now: Monotonic
 
   // Only a key's own fall starts the time for which it stays in service, and only its own times
   // decide which of its reports are stale.
-  claim @keeps_falls(old self, but: key)
+  claim @keeps_down_times(old self, but: key)
   claim is_stale or @fell_at(key) == @fall_after_report(old self, key, state)
 
   if state == :up and @keys.get(key)?.down_as_of is some(latest) and now < latest {
@@ -234,7 +234,7 @@ pub fn Damper.advance(edit self, now: MonotonicTime) -> Update<K> {
   claim @released_on_time(old self)
   claim @charges_nobody(old self) and @remembers_waves(old self)
   claim every key: K { @parent(key) == (old self).parent(key) }
-  claim @keeps_falls(old self, but: none)
+  claim @keeps_down_times(old self, but: none)
   claim if now <= old @now { @changes_nothing(old self) }
 
   @move_clock(now)
@@ -257,7 +257,7 @@ pub fn Damper.pardon(edit self, parent: P, now: MonotonicTime) -> Update<K> {
   claim every change in result.changes { @may_recover(change.key) }
   claim @withholds_only_if_needed() and @is_first_release(result.next_release)
   claim every key: K { @parent(key) == (old self).parent(key) }
-  claim @keeps_falls(old self, but: none)
+  claim @keeps_down_times(old self, but: none)
 
   // The parent is left with nothing, and everyone else with what they had.
   claim if @parent_penalty(parent) is some(penalty) {
@@ -401,7 +401,7 @@ pub fn Damper.forget(edit self, key: K) -> ignorable Bool {
   entry = @keys.swap_remove(key) else return false
   @schedule.remove(key, entry.parent)
   @parents.leave(key, entry.parent)
-  if entry.is_in_service(@now, @policy) { @service.remove(key, entry.parent, entry.fall) }
+  if entry.is_in_service(@now, @policy) { @service.remove(key, entry.parent, entry.service_slot) }
   true
 }
 
@@ -426,7 +426,7 @@ fn Damper.record(edit self, key: K, parent: P?, state: State) {
 
   claim every other: K { other == key or @parent(other) == (old self).parent(other) }
   claim @charges_report(old self, key, parent, state) and @remembers_waves(old self)
-  claim @keeps_falls(old self, but: key)
+  claim @keeps_down_times(old self, but: key)
   claim @fell_at(key) == @fall_after_report(old self, key, state)
   claim @down_as_of(key)
     == if (old self).reported(key) == state { (old self).down_as_of(key) } else { none }
@@ -492,7 +492,7 @@ fn Damper.flip(edit self, key: K, state: State) {
   }
 
   claim @charges_change(old self, key, @parent(key), state) and @remembers_waves(old self)
-  claim @keeps_falls(old self, but: key)
+  claim @keeps_down_times(old self, but: key)
   claim @fell_at(key) == if state == :down { @now } else { none }
   claim @down_as_of(key) is none
   claim if (old self).counts_every_charge() { @counts_every_charge() }
@@ -510,7 +510,7 @@ fn Damper.flip(edit self, key: K, state: State) {
   }
 
   spec turned = self
-  prove @keeps_falls(old self, but: key)
+  prove @keeps_down_times(old self, but: key)
   prove if verdict is :began(_, siblings) {
     every other in siblings {
       (old self).has_recent_charge(other, state, @now)
@@ -519,7 +519,7 @@ fn Damper.flip(edit self, key: K, state: State) {
   }
 
   if verdict is :began(wave, siblings) { @refund(siblings, state, wave) }
-  prove @remembers_waves(turned) and @keeps_falls(turned, but: none)
+  prove @remembers_waves(turned) and @keeps_down_times(turned, but: none)
   prove if verdict is :began(wave, siblings) {
     every other: K {
       other == key or (@last_wave(other, state) == wave) == siblings.has(other)
@@ -581,15 +581,15 @@ fn Damper.turn(edit self, key: K, state: State) -> Verdict<K> {
 
   // The change is judged by its parent's quorum with the key in its new state, and so in service.
   edit entry = known(edit @keys, key)
-  if entry.is_in_service(@now, @policy) { @service.remove(key, entry.parent, entry.fall) }
-  fall = @service.add(key, entry.parent, fell_at: if state == :down { @now } else { none })
+  if entry.is_in_service(@now, @policy) { @service.remove(key, entry.parent, entry.service_slot) }
+  slot = @service.add(key, entry.parent, fell_at: if state == :down { @now } else { none })
   quorum = quorum_of(entry.parent, @own_quorums, @service, @policy)
   verdict = @parents.judge(key, entry.parent, state, entry.last_wave(state), quorum, @now, @policy)
   if verdict is :began(_, _) {
     @schedule.hold_parent(entry.parent, @parents.cools_at(entry.parent))
   }
 
-  entry.flip(verdict.wave(), fall, @now, @policy)
+  entry.flip(verdict.wave(), slot, @now, @policy)
   prove @service.post(key) == post_for(entry, @now, @policy)
   prove every other: K {
     other == key or @service.post(other) == (old @service).post(other)
@@ -651,7 +651,7 @@ fn Damper.refund_key(edit self, key: K, state: State, wave: WaveNumber) {
 
   claim @keeps_other_keys(old self, key) and @keeps_parents(old self)
   claim @parents.adds_no_suspect(old @parents, but: (key, state))
-  claim @keeps_fall(old self, key)
+  claim @keeps_down_times_of(old self, key)
   claim @counts_charge(key, state)
   claim every other: K {
     every to: State {
@@ -734,7 +734,7 @@ fn Damper.release_due(edit self) -> List<Change<K>> {
   claim every key: K { @quiet_since(key) == (old self).quiet_since(key) }
   claim @released_on_time(old self)
   claim every change in result { @may_recover(change.key) }
-  claim @keeps_last_waves(old self) and @keeps_falls(old self, but: none)
+  claim @keeps_last_waves(old self) and @keeps_down_times(old self, but: none)
   claim every key: K {
     identical(@account(key), (old self).account(key)) and @parent(key) == (old self).parent(key)
   }
@@ -782,7 +782,7 @@ fn Damper.release(edit self, key: K) {
   claim @standing(key) is some((:up, since)) and (old self).standing(key) == (Phase.withheld, since)
   claim identical(@account(key), (old self).account(key)) and @parent(key) == (old self).parent(key)
   claim @keeps_other_keys(old self, key) and @schedule.size() < (old @schedule).size()
-  claim @keeps_last_waves(old self) and @keeps_falls(old self, but: none)
+  claim @keeps_last_waves(old self) and @keeps_down_times(old self, but: none)
   claim if (old self).counts_every_charge() { @counts_every_charge() }
 
   edit entry = known(edit @keys, key)
@@ -796,7 +796,7 @@ fn Damper.move(edit self, key: K, parent: P?) {
   claim never panics except [out_of_room]
   claim every other: K { @standing(other) == (old self).standing(other) }
   claim @parent(key) == parent and @charges_nobody(old self) and @keeps_last_waves(old self)
-  claim @keeps_other_keys(old self, key) and @keeps_fall(old self, key)
+  claim @keeps_other_keys(old self, key) and @keeps_down_times_of(old self, key)
 
   claim every name: P {
     (old self).parent(key) == name or @parents.keeps_waves(old @parents, name)
@@ -808,13 +808,13 @@ fn Damper.move(edit self, key: K, parent: P?) {
   leave(edit @parents, key, former)
   @schedule.remove(key, former)
   edit entry = known(edit @keys, key)
-  var fall = entry.fall
+  var slot = entry.service_slot
   if entry.is_in_service(@now, @policy) {
-    @service.remove(key, former, fall)
-    fall = @service.add(key, parent, fell_at: fall?.0)
+    @service.remove(key, former, slot)
+    slot = @service.add(key, parent, fell_at: slot?.fell_at)
   }
 
-  entry.move(parent, fall)
+  entry.move(parent, slot)
   prove if parent is some(name) { not @parents.has(name, key) }
   @parents.join(key, parent)
   prove every state: State { @parents.suspected_at(parent, state, key) is none }

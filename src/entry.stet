@@ -4,7 +4,7 @@ import ./account { Account }
 import ./charges { Charges, account_for, without_last }
 import ./open_waves { WaveNumber }
 import ./policy { Policy, service_after_fall }
-import ./service { Fall }
+import ./service { ServiceSlot }
 import ./state { ByState, State }
 
 // There's no phase in which a key is down but is published as up.
@@ -19,8 +19,9 @@ pub type Entry<P: Owned> {
   pub readonly phase: Phase,
   pub readonly changed_at: MonotonicTime,
 
-  // This is none if the key is up, or has only ever been reported down.
-  pub readonly fall: Fall? = none,
+  // When the key fell, and how `Service` finds it. It's kept after the key goes out of service, and
+  // is none if the key is up, or has only ever been reported down.
+  pub readonly service_slot: ServiceSlot? = none,
 
   // The latest time that a report of down has carried since the key last went down, or none if it's
   // up. Unlike the other times, it's as the caller gave it, and not by the damper's clock.
@@ -47,7 +48,8 @@ pub fn Entry.account(self) -> Account { @charges.account }
 pub fn Entry.last_wave(self, state: State) -> WaveNumber { @last_waves.of(state) }
 
 pub fn Entry.is_in_service(self, now: MonotonicTime, policy: Policy) -> Bool {
-  @phase != :down or @fall is some((time, _)) and now - time <= service_after_fall(policy)
+  @phase != :down
+    or @service_slot is some(slot) and now - slot.fell_at <= service_after_fall(policy)
 }
 
 // When the key made the change that the next wave would take, if its window hasn't passed by then.
@@ -58,8 +60,14 @@ pub fn Entry.next_refund(self, state: State) -> MonotonicTime? {
 }
 
 // Records a change to the other state, which is charged unless it's in a wave. A recovery is
-// withheld until `release` is called. `fall` is what `Service.add` returned for the new state.
-pub fn Entry.flip(edit self, wave: WaveNumber?, fall: Fall?, now: MonotonicTime, policy: Policy) {
+// withheld until `release` is called. `slot` is what `Service.add` returned for the new state.
+pub fn Entry.flip(
+  edit self,
+  wave: WaveNumber?,
+  slot: ServiceSlot?,
+  now: MonotonicTime,
+  policy: Policy,
+) {
   spec is_charged = wave is none
 
   claim if (old self).is_valid(policy) and old @changed_at <= now { @is_valid(policy) }
@@ -90,7 +98,7 @@ pub fn Entry.flip(edit self, wave: WaveNumber?, fall: Fall?, now: MonotonicTime,
 
   @phase = if @phase == :down { :withheld } else { :down }
   @changed_at = now
-  @fall = fall
+  @service_slot = slot
   @down_as_of = none
   match wave {
     some(number) => @last_waves.of(@phase.reported) = number
@@ -154,7 +162,7 @@ pub fn Entry.refund(edit self, state: State, wave: WaveNumber, policy: Policy) -
 }
 
 // The key keeps its charges, and no wave can take them after this.
-pub fn Entry.move(edit self, take parent: P?, fall: Fall?) {
+pub fn Entry.move(edit self, take parent: P?, slot: ServiceSlot?) {
   claim every policy: Policy {
     if (old self).is_valid(policy) { @is_valid(policy) }
   }
@@ -163,7 +171,7 @@ pub fn Entry.move(edit self, take parent: P?, fall: Fall?) {
   claim every state: State { @refund_time(state) is none }
 
   @parent = parent
-  @fall = fall
+  @service_slot = slot
   @settle_all()
 }
 

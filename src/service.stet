@@ -8,30 +8,32 @@
 import sorted { SortedMap }
 import ./room { out_of_room, put_in }
 
-// A time and a serial number, by which a key can find its fall in the queue.
-pub type Fall = (MonotonicTime, Int)
+// A fallen key's place in the queue. The serial number tells apart keys that fell at the same time.
+pub data ServiceSlot { fell_at: MonotonicTime, serial: Int }
+
+pub ServiceSlot is Ordered
 
 pub type Service<K: Key + Copy + Owned, P: Key + Copy + Owned> {
   // A parent that has no key in service is removed.
   counts: Map<P, Size>,
-  falls: SortedMap<Fall, P>,
+  queue: SortedMap<ServiceSlot, P>,
   next_serial: Int,
 
-  // Where each key is in service, and which key each fall was given to.
+  // Where each key is in service, and which key each slot was given to.
   posts: ProofOnly<SpecMap<K, Post<P>>>,
-  owners: ProofOnly<SpecMap<Fall, K>>,
+  owners: ProofOnly<SpecMap<ServiceSlot, K>>,
 }
-  claim @falls.is_valid()
+  claim @queue.is_valid()
 
 pub fn Service.new() -> Service<K, P> {
   claim result.is_valid() and every key: K { result.post(key) is none }
 
   Service {
     counts: Map(),
-    falls: SortedMap.new(),
+    queue: SortedMap.new(),
     next_serial: 0,
     posts: proof_only(SpecMap<K, Post<P>>()),
-    owners: proof_only(SpecMap<Fall, K>()),
+    owners: proof_only(SpecMap<ServiceSlot, K>()),
   }
 }
 
@@ -42,24 +44,24 @@ pub fn Service.count(self, parent: P) -> Size {
 }
 
 // Puts a key in service. `fell_at` is none if it's up, and then so is the result.
-pub fn Service.add(edit self, key: K, parent: P?, fell_at: MonotonicTime?) -> Fall? {
+pub fn Service.add(edit self, key: K, parent: P?, fell_at: MonotonicTime?) -> ServiceSlot? {
   claim never panics except [out_of_room]
-  claim result?.0 == fell_at
+  claim result?.fell_at == fell_at
   claim if (old self).is_valid() and (old self).post(key) is none { @is_valid() }
   claim @post(key) == if parent is none { (old self).post(key) } else { post_under(parent, result) }
   claim every other: K { other == key or @post(other) == (old self).post(other) }
 
-  fall = fell_at.map(time => (time, @next_serial))
+  slot = fell_at.map(time => ServiceSlot { fell_at: time, serial: @next_serial })
   @next_serial = @next_serial.checked_add(1) else out_of_room()
-  name = parent else return fall
+  name = parent else return slot
   edit count = @counts.get_or_insert(name, 0)
   count = Size.of(count + 1) else out_of_room()
-  if fall is some(queued) {
-    put_in(edit @falls, queued, name)
+  if slot is some(queued) {
+    put_in(edit @queue, queued, name)
     @owners = proof_only(@owners.with_entry(queued, key))
   }
 
-  @posts = proof_only(@posts.with_entry(key, Post { parent: name, fall }))
+  @posts = proof_only(@posts.with_entry(key, Post { parent: name, slot }))
   prove if (old self).post(key) is none {
     every each: P {
       before = (old self).keys_of(each)
@@ -67,20 +69,20 @@ pub fn Service.add(edit self, key: K, parent: P?, fell_at: MonotonicTime?) -> Fa
     }
   }
 
-  fall
+  slot
 }
 
-// Takes a key out of service. `fall` is what `add` returned for it.
-pub fn Service.remove(edit self, key: K, parent: P?, fall: Fall?) {
+// Takes a key out of service. `slot` is what `add` returned for it.
+pub fn Service.remove(edit self, key: K, parent: P?, slot: ServiceSlot?) {
   claim never panics
-  claim if (old self).is_valid() and (old self).post(key) == post_under(parent, fall) {
+  claim if (old self).is_valid() and (old self).post(key) == post_under(parent, slot) {
     @is_valid() and @post(key) is none
   }
 
   claim every other: K { other == key or @post(other) == (old self).post(other) }
 
   name = parent else return
-  if fall is some(queued) { _ = @falls.remove(queued) }
+  if slot is some(queued) { _ = @queue.remove(queued) }
   @count_out(name)
   @posts = proof_only(@posts.without(key))
   proof one_key_leaves(old self, self, key)
@@ -95,9 +97,9 @@ pub fn Service.remove_idle(edit self, now: MonotonicTime, limit: Duration) {
     }
   }
 
-  count = @falls.size
+  count = @queue.size
   for done in 0..count {
-    invariant @falls.size <= count - done
+    invariant @queue.size <= count - done
     invariant if (old self).is_valid() {
       @is_valid() and every key: K {
         @post(key) == (old self).post(key)
@@ -105,26 +107,26 @@ pub fn Service.remove_idle(edit self, now: MonotonicTime, limit: Duration) {
       }
     }
 
-    oldest = @falls.first() else return
-    if now - oldest.key.0 <= limit { return }
+    oldest = @queue.first() else return
+    if now - oldest.key.fell_at <= limit { return }
     @remove_owner(oldest.key)
   }
 }
 
-// Takes the key that has this fall out of service. Only the proofs know which key that is.
-fn Service.remove_owner(edit self, fall: Fall) {
+// Takes the key that has this slot out of service. Only the proofs know which key that is.
+fn Service.remove_owner(edit self, slot: ServiceSlot) {
   claim never panics
-  claim if (old @falls).has(fall) { @falls.size < old @falls.size }
+  claim if (old @queue).has(slot) { @queue.size < old @queue.size }
   claim if (old self).is_valid() {
     @is_valid() and every key: K {
-      @post(key) == if (old self).post(key)?.fall == fall { none } else { (old self).post(key) }
+      @post(key) == if (old self).post(key)?.slot == slot { none } else { (old self).post(key) }
     }
   }
 
-  parent = @falls.remove(fall) else return
+  parent = @queue.remove(slot) else return
   @count_out(parent)
-  @posts = proof_only(if @owners.get(fall) is some(key) { @posts.without(key) } else { @posts })
-  proof if @owners.get(fall) is some(key) { one_key_leaves(old self, self, key) }
+  @posts = proof_only(if @owners.get(slot) is some(key) { @posts.without(key) } else { @posts })
+  proof if @owners.get(slot) is some(key) { one_key_leaves(old self, self, key) }
 }
 
 fn Service.count_out(edit self, parent: P) {
@@ -137,10 +139,10 @@ fn Service.count_out(edit self, parent: P) {
 
 // The claims above are written in terms of these definitions, which are never compiled.
 
-pub data Post<P> { parent: P, fall: Fall? }
+pub data Post<P> { parent: P, slot: ServiceSlot? }
 
-pub spec fn post_under<P: Key + Copy + Owned>(parent: P?, fall: Fall?) -> Post<P>? {
-  Post { parent: try parent, fall }
+pub spec fn post_under<P: Key + Copy + Owned>(parent: P?, slot: ServiceSlot?) -> Post<P>? {
+  Post { parent: try parent, slot }
 }
 
 // Where a key is in service, or none if it isn't.
@@ -155,22 +157,22 @@ pub spec fn Service.keys_of(self, parent: P) -> SpecSet<K> {
 }
 
 spec fn Service.is_idle(self, key: K, now: MonotonicTime, limit: Duration) -> Bool {
-  @post(key) is some(post) and post.fall is some((time, _)) and now - time > limit
+  @post(key) is some(post) and post.slot is some(slot) and now - slot.fell_at > limit
 }
 
-// Each count is right, and the queue has just the falls of the keys that are in service.
+// Each count is right, and the queue has just the slots of the keys that are in service.
 pub spec fn Service.is_valid(self) -> Bool {
   opaque
 
   (every parent: P { (@counts.get(parent) else 0) == @keys_of(parent).size() })
     and (every key: K {
-      if @post(key) is some(post) and post.fall is some(fall) {
-        fall.1 < @next_serial and @falls.has(fall) and @owners.get(fall) == key
+      if @post(key) is some(post) and post.slot is some(slot) {
+        slot.serial < @next_serial and @queue.has(slot) and @owners.get(slot) == key
       }
     })
-    and every entry in @falls.entries() {
+    and every entry in @queue.entries() {
       @owners.get(entry.key) is some(key)
-        and @post(key) == Post { parent: entry.value, fall: entry.key }
+        and @post(key) == Post { parent: entry.value, slot: entry.key }
     }
 }
 

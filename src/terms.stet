@@ -144,14 +144,16 @@ spec fn place_for<K: Key + Copy + Owned, P: Key + Copy + Owned>(
 // Which keys are in service, and what quorum that gives their parent.
 
 // When a key fell, or none if it's up or has only ever been reported down.
-spec fn Damper.fell_at(self, key: K) -> MonotonicTime? { (try @keys.get(key)).fall?.0 }
+spec fn Damper.fell_at(self, key: K) -> MonotonicTime? {
+  (try @keys.get(key)).service_slot?.fell_at
+}
 
-spec fn Damper.keeps_falls(self, before: Damper<K, P>, but: K?) -> Bool {
-  every key: K { but == key or @keeps_fall(before, key) }
+spec fn Damper.keeps_down_times(self, before: Damper<K, P>, but: K?) -> Bool {
+  every key: K { but == key or @keeps_down_times_of(before, key) }
 }
 
 // When the key fell, and when it was last found down, are as they were.
-spec fn Damper.keeps_fall(self, before: Damper<K, P>, key: K) -> Bool {
+spec fn Damper.keeps_down_times_of(self, before: Damper<K, P>, key: K) -> Bool {
   @fell_at(key) == before.fell_at(key) and @down_as_of(key) == before.down_as_of(key)
 }
 
@@ -190,7 +192,7 @@ spec fn post_for<P: Key + Copy + Owned>(
   now: MonotonicTime,
   policy: Policy,
 ) -> Post<P>? {
-  if entry.is_in_service(now, policy) { post_under(entry.parent, entry.fall) } else { none }
+  if entry.is_in_service(now, policy) { post_under(entry.parent, entry.service_slot) } else { none }
 }
 
 // Nothing differs but this parent's own quorum.
@@ -339,7 +341,7 @@ spec fn Damper.refunded(
   @keeps_parents(before) and every key: K {
     @standing(key) == before.standing(key)
       and @parent(key) == before.parent(key)
-      and @keeps_fall(before, key)
+      and @keeps_down_times_of(before, key)
       and (siblings.has(key) or identical(@keys.get(key), before.keys.get(key)))
       and identical(
         @account(key),
