@@ -76,12 +76,12 @@ pub type Damper<K: Key + Copy + Owned, P: Key + Copy + Owned> {
   }
   claim every _, entry in @keys { entry.changed_at <= @now and entry.is_valid(@policy) }
 
-  // A change that counts toward a wave is the one that its key would be refunded for.
+  // A parent's candidate that still counts is the one that its key would be refunded for.
   claim every key, entry in @keys {
     every state: State {
-      if @parents.suspected_at(entry.parent, state, key) is some(time)
+      if @parents.candidate_at(entry.parent, state, key) is some(time)
           and @now - time <= @policy.window {
-        entry.refund_time(state) == time
+        entry.candidate_at(state) == time
       }
     }
   }
@@ -106,7 +106,7 @@ pub type Damper<K: Key + Copy + Owned, P: Key + Copy + Owned> {
 
   // This is true of a new damper and between calls, but not while a wave's keys are being refunded.
   claim every pub method {
-    if (old self).counts_every_charge() { @counts_every_charge() }
+    if (old self).tracks_every_candidate() { @tracks_every_candidate() }
   }
 
   // No call leaves a key overdue, which is why a stale report has none to release.
@@ -123,7 +123,7 @@ pub fn Damper.new(policy: Policy = Policy {}) -> Damper<K, P> fails PolicyError 
       and every key: K { result.reported(key) is none }
   }
 
-  claim if succeeds { result.counts_every_charge() and result.has_nothing_due() }
+  claim if succeeds { result.tracks_every_candidate() and result.has_nothing_due() }
 
   policies.check(policy)
   now = MonotonicTime.distant_past()
@@ -177,7 +177,7 @@ pub fn Damper.report(edit self, key: K, parent: P?, state: State, now: Monotonic
   claim is_stale or @charges_report(old self, key, parent, state)
   claim @shows_one_payer(old self, key, parent)
   claim if not is_stale
-      and (old self).counts_every_charge()
+      and (old self).tracks_every_candidate()
       and parent is some(name)
       and (old self).reported(key) is some(was)
       and was != state {
@@ -430,8 +430,8 @@ fn Damper.record(edit self, key: K, parent: P?, state: State) {
   claim @fell_at(key) == @fall_after_report(old self, key, state)
   claim @down_as_of(key)
     == if (old self).reported(key) == state { (old self).down_as_of(key) } else { none }
-  claim if (old self).counts_every_charge() { @counts_every_charge() }
-  claim if (old self).counts_every_charge()
+  claim if (old self).tracks_every_candidate() { @tracks_every_candidate() }
+  claim if (old self).tracks_every_candidate()
       and parent is some(name)
       and (old self).reported(key) is some(was)
       and was != state {
@@ -451,7 +451,7 @@ fn Damper.record(edit self, key: K, parent: P?, state: State) {
   if is_change { @flip(key, state) }
   proof if moved.reported(key) != state {
     charges_after_move(old self, moved, self, key, parent, state)
-    if (old self).counts_every_charge() and parent is some(name) {
+    if (old self).tracks_every_candidate() and parent is some(name) {
       blames_after_move(old self, moved, self, key, name, state)
     }
   }
@@ -470,7 +470,7 @@ fn Damper.note_down(edit self, key: K, time: MonotonicTime) {
       and identical(@account(other), (old self).account(other))
   }
 
-  claim if (old self).counts_every_charge() { @counts_every_charge() }
+  claim if (old self).tracks_every_candidate() { @tracks_every_candidate() }
 
   known(edit @keys, key).note_down(time)
 }
@@ -495,8 +495,8 @@ fn Damper.flip(edit self, key: K, state: State) {
   claim @keeps_down_times(old self, but: key)
   claim @fell_at(key) == if state == :down { @now } else { none }
   claim @down_as_of(key) is none
-  claim if (old self).counts_every_charge() { @counts_every_charge() }
-  claim if (old self).counts_every_charge() and @parent(key) is some(name) {
+  claim if (old self).tracks_every_candidate() { @tracks_every_candidate() }
+  claim if (old self).tracks_every_candidate() and @parent(key) is some(name) {
     @blames_by_quorum(old self, key, name, state)
   }
 
@@ -513,7 +513,7 @@ fn Damper.flip(edit self, key: K, state: State) {
   prove @keeps_down_times(old self, but: key)
   prove if verdict is :began(_, siblings) {
     every other in siblings {
-      (old self).has_recent_charge(other, state, @now)
+      (old self).is_counting(other, state, @now)
         and identical(@account_without(other, state), (old self).account_without(other, state))
     }
   }
@@ -562,21 +562,21 @@ fn Damper.turn(edit self, key: K, state: State) -> Verdict<K> {
       and @keeps_parent_accounts(old self, but: name)
   }
 
-  claim if (old self).counts_every_charge() {
+  claim if (old self).tracks_every_candidate() {
     if result is :began(_, siblings) {
-      @counts_charges_but(siblings, state)
+      @tracks_candidates_but(siblings, state)
     } else {
-      @counts_every_charge()
+      @tracks_every_candidate()
     }
   }
 
-  claim if (old self).counts_every_charge() and @parent(key) is some(name) {
+  claim if (old self).tracks_every_candidate() and @parent(key) is some(name) {
     @blames_by_quorum(old self, key, name, state)
   }
 
-  prove if @counts_every_charge() and @parent(key) is some(name) {
+  prove if @tracks_every_candidate() and @parent(key) is some(name) {
     @counting_keys(name, state, @now).with_key(key)
-      == @parents.recent_keys(name, state, @now, @policy).with_key(key)
+      == @parents.counting_keys(name, state, @now, @policy).with_key(key)
   }
 
   // The change is judged by its parent's quorum with the key in its new state, and so in service.
@@ -597,9 +597,9 @@ fn Damper.turn(edit self, key: K, state: State) -> Verdict<K> {
 
   reschedule(edit @schedule, key, entry, @parents, @policy)
 
-  // The proof that every charge still counts is much quicker with this key's taken first.
+  // The proof that every candidate is still tracked is much quicker with this key's taken first.
   prove every to: State {
-    if (old self).counts_charge(key, to) { @counts_charge(key, to) }
+    if (old self).tracks_candidate(key, to) { @tracks_candidate(key, to) }
   }
 
   verdict
@@ -625,20 +625,20 @@ fn Damper.refund(edit self, siblings: [K], state: State, wave: WaveNumber) {
 
   claim never panics except [out_of_room]
   claim @refunded(old self, siblings, state, wave)
-  claim if (old self).counts_charges_but(siblings, state) { @counts_every_charge() }
+  claim if (old self).tracks_candidates_but(siblings, state) { @tracks_every_candidate() }
 
   for index, sibling in siblings {
     invariant @refunded(old self, siblings[..index], state, wave)
     invariant every later in index..siblings.size { @can_refund(siblings[later], state) }
-    invariant if (old self).counts_charges_but(siblings, state) {
-      @counts_charges_but(siblings[index..], state)
+    invariant if (old self).tracks_candidates_but(siblings, state) {
+      @tracks_candidates_but(siblings[index..], state)
     }
 
     @refund_key(sibling, state, wave)
   }
 }
 
-// Refunds a key's latest change that's in no wave, and has the one before it count in its place.
+// Refunds a key's latest candidate, and gives its parent the one before it.
 fn Damper.refund_key(edit self, key: K, state: State, wave: WaveNumber) {
   proved require @can_refund(key, state) and wave <= @parents.newest_wave
 
@@ -650,12 +650,12 @@ fn Damper.refund_key(edit self, key: K, state: State, wave: WaveNumber) {
   }
 
   claim @keeps_other_keys(old self, key) and @keeps_parents(old self)
-  claim @parents.adds_no_suspect(old @parents, but: (key, state))
+  claim @parents.adds_no_candidate(old @parents, but: (key, state))
   claim @keeps_down_times_of(old self, key)
-  claim @counts_charge(key, state)
+  claim @tracks_candidate(key, state)
   claim every other: K {
     every to: State {
-      if (old self).counts_charge(other, to) { @counts_charge(other, to) }
+      if (old self).tracks_candidate(other, to) { @tracks_candidate(other, to) }
     }
   }
 
@@ -664,7 +664,10 @@ fn Damper.refund_key(edit self, key: K, state: State, wave: WaveNumber) {
     panic("a key that counts toward a wave has a charge")
   }
 
-  if entry.next_refund(state) is some(time) { @parents.suspect(key, entry.parent, state, time) }
+  if entry.latest_candidate(state) is some(time) {
+    @parents.set_candidate(key, entry.parent, state, time)
+  }
+
   reschedule(edit @schedule, key, entry, @parents, @policy)
 }
 
@@ -719,7 +722,7 @@ fn Damper.clear_penalty(edit self, parent: P) {
   claim @parents.account(parent)?.penalty_at(@now, @policy) == no_penalty
   claim @parents.held_until(parent) == MonotonicTime.distant_past()
   claim @parents.keeps_all_but_account(old @parents, parent)
-  claim if (old self).counts_every_charge() { @counts_every_charge() }
+  claim if (old self).tracks_every_candidate() { @tracks_every_candidate() }
 
   @parents.pardon(parent, @now)
   @schedule.hold_parent(parent, @parents.cools_at(parent))
@@ -739,7 +742,7 @@ fn Damper.release_due(edit self) -> List<Change<K>> {
     identical(@account(key), (old self).account(key)) and @parent(key) == (old self).parent(key)
   }
 
-  claim if (old self).counts_every_charge() { @counts_every_charge() }
+  claim if (old self).tracks_every_candidate() { @tracks_every_candidate() }
   claim if (old self).has_nothing_due() { identical(self, old self) }
 
   var changes = List<Change<K>>()
@@ -783,7 +786,7 @@ fn Damper.release(edit self, key: K) {
   claim identical(@account(key), (old self).account(key)) and @parent(key) == (old self).parent(key)
   claim @keeps_other_keys(old self, key) and @schedule.size() < (old @schedule).size()
   claim @keeps_last_waves(old self) and @keeps_down_times(old self, but: none)
-  claim if (old self).counts_every_charge() { @counts_every_charge() }
+  claim if (old self).tracks_every_candidate() { @tracks_every_candidate() }
 
   edit entry = known(edit @keys, key)
   entry.release()
@@ -802,7 +805,7 @@ fn Damper.move(edit self, key: K, parent: P?) {
     (old self).parent(key) == name or @parents.keeps_waves(old @parents, name)
   }
 
-  claim if (old self).counts_every_charge() { @counts_every_charge() }
+  claim if (old self).tracks_every_candidate() { @tracks_every_candidate() }
 
   former = known(@keys, key).parent
   leave(edit @parents, key, former)
@@ -817,8 +820,8 @@ fn Damper.move(edit self, key: K, parent: P?) {
   entry.move(parent, slot)
   prove if parent is some(name) { not @parents.has(name, key) }
   @parents.join(key, parent)
-  prove every state: State { @parents.suspected_at(parent, state, key) is none }
-  prove @parents.adds_no_suspect(old @parents, but: none)
+  prove every state: State { @parents.candidate_at(parent, state, key) is none }
+  prove @parents.adds_no_candidate(old @parents, but: none)
   prove every other: K {
     if @schedule.place(other) is some(place) {
       @parents.held_until(place.parent) == (old @parents).held_until(place.parent)

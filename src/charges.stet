@@ -11,8 +11,8 @@ data Charge { time: MonotonicTime, before: Account }
 pub type Charges {
   pub readonly account: Account,
 
-  // The charges that can be refunded, oldest first. Earlier ones are settled.
-  recent: Deque<Charge>,
+  // The charges that can still be taken back, oldest first. Earlier ones are settled for good.
+  unsettled: Deque<Charge>,
 
   // The time of each charge that hasn't been refunded, settled or not.
   pub readonly times: ProofOnly<List<MonotonicTime>>,
@@ -21,50 +21,50 @@ pub type Charges {
 pub fn Charges.new() -> Charges {
   claim every policy: Policy { result.is_valid(policy) }
 
-  Charges { account: Account.new(), recent: Deque(), times: proof_only([]) }
+  Charges { account: Account.new(), unsettled: Deque(), times: proof_only([]) }
 }
 
 pub fn Charges.add(edit self, now: MonotonicTime, policy: Policy) {
   claim if (old self).is_valid(policy) { @is_valid(policy) }
   claim @times == old @times + [now] and identical(@account, (old @account).charged(now, policy))
   claim every time: MonotonicTime {
-    @recent_count(time) == (old self).recent_count(time) + Int(time == now)
+    @unsettled_count(time) == (old self).unsettled_count(time) + Int(time == now)
   }
 
-  @recent.push_back(Charge { time: now, before: @account })
+  @unsettled.push_back(Charge { time: now, before: @account })
   @account.charge(now, policy)
   @times = proof_only(@times + [now])
 }
 
-// Takes back a charge that was made at this time, and returns false if there's no recent one. Those
-// of one instant are all alike, so it takes the last of them, which leaves the fewest to make
+// Takes back a charge that was made at this time, and returns false if there's no unsettled one.
+// Those of one instant are all alike, so it takes the last of them, which leaves the fewest to make
 // again.
 pub fn Charges.refund(edit self, time: MonotonicTime, policy: Policy) -> Bool {
-  claim result == ((old self).recent_count(time) > 0)
+  claim result == ((old self).unsettled_count(time) > 0)
   claim if result and (old self).is_valid(policy) {
     @is_valid(policy) and @times == without_last(old @times, time)
   }
 
   claim every other: MonotonicTime {
-    @recent_count(other) == (old self).recent_count(other) - Int(result and other == time)
+    @unsettled_count(other) == (old self).unsettled_count(other) - Int(result and other == time)
   }
 
   index = @find_last(time) else return false
-  spec settled = @times.size - @recent.size
-  @account = @recent.remove(index).before
+  spec settled = @times.size - @unsettled.size
+  @account = @unsettled.remove(index).before
   @times = proof_only(without_last(@times, time))
-  spec kept = @recent.items()
+  spec kept = @unsettled.items()
   prove if (old self).is_valid(policy) { @times == (old @times).without(settled + index) }
-  for later in index..@recent.size {
-    invariant @recent.size == kept.size
-      and every i in 0..kept.size { @recent[i].time == kept[i].time }
+  for later in index..@unsettled.size {
+    invariant @unsettled.size == kept.size
+      and every i in 0..kept.size { @unsettled[i].time == kept[i].time }
     invariant every other: MonotonicTime {
-      @recent_count(other) == kept.count(each => each.time == other)
+      @unsettled_count(other) == kept.count(each => each.time == other)
     }
 
     invariant if (old self).is_valid(policy) { @is_right_up_to(later, policy) }
 
-    edit charge = @recent[later]
+    edit charge = @unsettled[later]
     charge.before = @account
     @account.charge(charge.time, policy)
   }
@@ -78,17 +78,17 @@ pub fn Charges.settle_older_than(edit self, age: Duration, now: MonotonicTime) {
   }
 
   claim every time: MonotonicTime {
-    if now - time <= age { @recent_count(time) == (old self).recent_count(time) }
+    if now - time <= age { @unsettled_count(time) == (old self).unsettled_count(time) }
   }
 
-  for _ in 0..@recent.size {
+  for _ in 0..@unsettled.size {
     invariant every policy: Policy {
       if (old self).is_valid(policy) { @is_valid(policy) }
     }
 
-    oldest = @recent.first() else return
+    oldest = @unsettled.first() else return
     if now - oldest.time <= age { return }
-    @recent.pop_front()
+    @unsettled.pop_front()
   }
 }
 
@@ -97,16 +97,16 @@ pub fn Charges.settle_all(edit self) {
     if (old self).is_valid(policy) { @is_valid(policy) }
   }
 
-  @recent.clear()
+  @unsettled.clear()
 }
 
 fn Charges.find_last(self, time: MonotonicTime) -> Int? {
-  claim if result is some(index) { 0 <= index < @recent.size }
-  claim if result is some(index) { @recent[index].time == time }
-  claim every later in (result else -1) + 1..@recent.size { @recent[later].time != time }
+  claim if result is some(index) { 0 <= index < @unsettled.size }
+  claim if result is some(index) { @unsettled[index].time == time }
+  claim every later in (result else -1) + 1..@unsettled.size { @unsettled[later].time != time }
 
-  for index in reverse 0..@recent.size {
-    if @recent[index].time == time { return index }
+  for index in reverse 0..@unsettled.size {
+    if @unsettled[index].time == time { return index }
   }
 
   none
@@ -128,8 +128,8 @@ pub spec fn without_last(times: [MonotonicTime], time: MonotonicTime) -> [Monoto
   }
 }
 
-pub spec fn Charges.recent_count(self, time: MonotonicTime) -> Int {
-  @recent.items().count(each => each.time == time)
+pub spec fn Charges.unsettled_count(self, time: MonotonicTime) -> Int {
+  @unsettled.items().count(each => each.time == time)
 }
 
 pub spec fn Charges.is_valid(self, policy: Policy) -> Bool {
@@ -137,17 +137,17 @@ pub spec fn Charges.is_valid(self, policy: Policy) -> Bool {
 
   claim if result { identical(@account, account_for(@times, policy)) }
 
-  @is_right_up_to(@recent.size, policy)
+  @is_right_up_to(@unsettled.size, policy)
 }
 
-// The recent charges are the last ones in `times`, and this many of them have been made.
+// The unsettled charges are the last ones in `times`, and this many of them have been made.
 spec fn Charges.is_right_up_to(self, count: Int, policy: Policy) -> Bool {
-  settled = @times.size - @recent.size
+  settled = @times.size - @unsettled.size
   settled >= 0
-    and 0 <= count <= @recent.size
+    and 0 <= count <= @unsettled.size
     and identical(@account, account_for(@times[..settled + count], policy))
-    and (every i in 0..@recent.size { @recent[i].time == @times[settled + i] })
+    and (every i in 0..@unsettled.size { @unsettled[i].time == @times[settled + i] })
     and every i in 0..count {
-      identical(@recent[i].before, account_for(@times[..settled + i], policy))
+      identical(@unsettled[i].before, account_for(@times[..settled + i], policy))
     }
 }

@@ -28,9 +28,8 @@ pub type Entry<P: Owned> {
   pub readonly down_as_of: MonotonicTime? = none,
   charges: Charges = Charges.new(),
 
-  // The first keys of a wave are charged before anyone can tell that it's a wave. So these are the
-  // times of the falls and the recoveries that a wave may yet take, oldest first.
-  refundable: ByState<Deque<MonotonicTime>> = ByState { down: Deque(), up: Deque() },
+  // The times of the changes that a wave may yet take, oldest first. waves.stet explains the word.
+  candidates: ByState<Deque<MonotonicTime>> = ByState { down: Deque(), up: Deque() },
 
   // The last wave of falls and of recoveries that the key was in, under any parent.
   last_waves: ByState<WaveNumber> = ByState { down: 0, up: 0 },
@@ -52,11 +51,11 @@ pub fn Entry.is_in_service(self, now: MonotonicTime, policy: Policy) -> Bool {
     or @service_slot is some(slot) and now - slot.fell_at <= service_after_fall(policy)
 }
 
-// When the key made the change that the next wave would take, if its window hasn't passed by then.
-pub fn Entry.next_refund(self, state: State) -> MonotonicTime? {
-  claim result == @refund_time(state)
+// The time of the change that the next wave would take, if it still counts by then.
+pub fn Entry.latest_candidate(self, state: State) -> MonotonicTime? {
+  claim result == @candidate_at(state)
 
-  @refundable.of(state).last()
+  @candidates.of(state).last()
 }
 
 // Records a change to the other state, which is charged unless it's in a wave. A recovery is
@@ -80,19 +79,19 @@ pub fn Entry.flip(
     @last_wave(state) == if state == @phase.reported { wave else last } else { last }
   }
 
-  // A charge can be refunded until its window has passed, whatever the key does after it.
-  claim if @parent is not none and is_charged { @refund_time(@phase.reported) == now }
+  // A charged change is a candidate until its window has passed, whatever the key does after it.
+  claim if @parent is not none and is_charged { @candidate_at(@phase.reported) == now }
   claim every state: State {
     if @parent is not none and not (is_charged and state == @phase.reported) {
-      if (old self).refund_time(state) is some(time) and now - time <= policy.window {
-        @refund_time(state) == time
+      if (old self).candidate_at(state) is some(time) and now - time <= policy.window {
+        @candidate_at(state) == time
       }
     }
   }
 
   claim every state: State {
-    if not (is_charged and state == @phase.reported) and @refund_time(state) is some(time) {
-      (old self).refund_time(state) == time
+    if not (is_charged and state == @phase.reported) and @candidate_at(state) is some(time) {
+      (old self).candidate_at(state) == time
     }
   }
 
@@ -112,7 +111,7 @@ pub fn Entry.note_down(edit self, time: MonotonicTime) {
     if (old self).is_valid(policy) { @is_valid(policy) }
   }
 
-  claim every state: State { @refund_time(state) == (old self).refund_time(state) }
+  claim every state: State { @candidate_at(state) == (old self).candidate_at(state) }
 
   @down_as_of = max(@down_as_of else time, time)
 }
@@ -122,53 +121,53 @@ pub inline fn Entry.release(edit self) {
     if (old self).is_valid(policy) { @is_valid(policy) }
   }
 
-  claim every state: State { @refund_time(state) == (old self).refund_time(state) }
+  claim every state: State { @candidate_at(state) == (old self).candidate_at(state) }
 
   if @phase != :withheld { panic("only a withheld key is in the schedule") }
   @phase = :up
 }
 
-// Puts the change that `next_refund` names in a wave, and takes back the charge for it. Returns
-// false if there's no such charge.
+// Puts the latest candidate in a wave, and takes back the charge for it. Returns false if there's
+// no such charge.
 pub fn Entry.refund(edit self, state: State, wave: WaveNumber, policy: Policy) -> Bool {
   claim if (old self).is_valid(policy)
-      and (old self).refund_time(state) is some(time)
+      and (old self).candidate_at(state) is some(time)
       and @changed_at - time <= policy.window {
     result
       and @is_valid(policy)
       and identical(@account(), (old self).account_without(state, policy))
   }
 
-  // The key's other changes can still be refunded.
+  // The key keeps its other candidates.
   claim every to: State {
-    before = (old self).refundable.of(to).items()
+    before = (old self).candidates.of(to).items()
     if result {
-      @refundable.of(to).items() == if to == state { before[..before.size - 1] } else { before }
+      @candidates.of(to).items() == if to == state { before[..before.size - 1] } else { before }
     }
   }
 
   claim every to: State {
-    to == state or @refund_time(to) == (old self).refund_time(to)
+    to == state or @candidate_at(to) == (old self).candidate_at(to)
   }
 
   claim every to: State {
     @last_wave(to) == if result and to == state { wave } else { (old self).last_wave(to) }
   }
 
-  time = @refundable.of(state).pop_back() else return false
+  time = @candidates.of(state).pop_back() else return false
   if not @charges.refund(time, policy) { return false }
   @last_waves.of(state) = wave
   true
 }
 
-// The key keeps its charges, and no wave can take them after this.
+// The key keeps its charges, and loses its candidates.
 pub fn Entry.move(edit self, take parent: P?, slot: ServiceSlot?) {
   claim every policy: Policy {
     if (old self).is_valid(policy) { @is_valid(policy) }
   }
 
   claim identical(@parent, old parent) and identical(@account(), (old self).account())
-  claim every state: State { @refund_time(state) is none }
+  claim every state: State { @candidate_at(state) is none }
 
   @parent = parent
   @service_slot = slot
@@ -179,28 +178,28 @@ fn Entry.charge(edit self, state: State, now: MonotonicTime, policy: Policy) {
   claim every to: State {
     every time: MonotonicTime {
       if @parent is not none and now - time <= policy.window {
-        @refundable_count(to, time)
-          == (old self).refundable_count(to, time) + Int(to == state and time == now)
+        @candidate_count(to, time)
+          == (old self).candidate_count(to, time) + Int(to == state and time == now)
       }
     }
   }
 
-  drop_older_than(edit @refundable.down, policy.window, now)
-  drop_older_than(edit @refundable.up, policy.window, now)
+  drop_older_than(edit @candidates.down, policy.window, now)
+  drop_older_than(edit @candidates.up, policy.window, now)
   @charges.settle_older_than(policy.window, now)
   @charges.add(now, policy)
-  @refundable.of(state).push_back(now)
+  @candidates.of(state).push_back(now)
   if @parent is none { @settle_all() }
 }
 
 fn Entry.settle_all(edit self) {
-  @refundable.down.clear()
-  @refundable.up.clear()
+  @candidates.down.clear()
+  @candidates.up.clear()
   @charges.settle_all()
 }
 
 fn drop_older_than(edit times: Deque<MonotonicTime>, age: Duration, now: MonotonicTime) {
-  claim keeps_recent(times, old times, age, now)
+  claim keeps_times_within(times, old times, age, now)
   claim times.is_empty() or times.last() == (old times).last()
 
   for _ in 0..times.size {
@@ -212,37 +211,37 @@ fn drop_older_than(edit times: Deque<MonotonicTime>, age: Duration, now: Monoton
 
 // The claims above are written in terms of these definitions, which are never compiled.
 
-// Each change that a wave may yet take has a charge of its own that isn't settled.
+// Each candidate that counts has a charge of its own that isn't settled.
 pub spec fn Entry.is_valid(self, policy: Policy) -> Bool {
   opaque
 
   @charges.is_valid(policy) and every time: MonotonicTime {
     if @changed_at - time <= policy.window {
-      @refundable_count(:down, time) + @refundable_count(:up, time) <= @charges.recent_count(time)
+      @candidate_count(:down, time) + @candidate_count(:up, time) <= @charges.unsettled_count(time)
     }
   }
 }
 
-// The same as `next_refund`, for proofs that have no need to look into the queues.
-pub spec fn Entry.refund_time(self, state: State) -> MonotonicTime? {
+// The same as `latest_candidate`, for proofs that have no need to look into the queues.
+pub spec fn Entry.candidate_at(self, state: State) -> MonotonicTime? {
   opaque
 
-  @refundable.of(state).items().last()
+  @candidates.of(state).items().last()
 }
 
-// What the key would be charged with if the change that `next_refund` names had cost it nothing.
+// What the key would be charged with if its latest candidate had cost it nothing.
 pub spec fn Entry.account_without(self, state: State, policy: Policy) -> Account {
   opaque
 
-  time = @refund_time(state) else return @account()
+  time = @candidate_at(state) else return @account()
   account_for(without_last(@charges.times, time), policy)
 }
 
-spec fn Entry.refundable_count(self, state: State, time: MonotonicTime) -> Int {
-  @refundable.of(state).items().count_of(time)
+spec fn Entry.candidate_count(self, state: State, time: MonotonicTime) -> Int {
+  @candidates.of(state).items().count_of(time)
 }
 
-spec fn keeps_recent(
+spec fn keeps_times_within(
   times: Deque<MonotonicTime>,
   before: Deque<MonotonicTime>,
   age: Duration,

@@ -44,10 +44,10 @@ pub fn Parent.judge(
   verdict
 }
 
-pub fn Parent.suspect(edit self, key: K, state: State, time: MonotonicTime) {
+pub fn Parent.set_candidate(edit self, key: K, state: State, time: MonotonicTime) {
   claim if (old self).is_valid() and @has(key) { @is_valid() }
 
-  @waves.of(state).suspect(key, time)
+  @waves.of(state).set_candidate(key, time)
 }
 
 pub fn Parent.pardon(edit self, now: MonotonicTime) { @account.pardon(now) }
@@ -70,17 +70,17 @@ pub inline fn Parent.remove_key(edit self, key: K) {
 
 // The claims above are written in terms of these definitions, which are never compiled.
 
-// The count is right, and no key that has left is still suspected.
+// The count is right, and no key that has left still has a candidate.
 pub spec fn Parent.is_valid(self) -> Bool {
   @key_count == @keys.size() and every key: K {
-    if @waves.down.is_suspect(key) or @waves.up.is_suspect(key) { @keys.has(key) }
+    if @waves.down.has_candidate(key) or @waves.up.has_candidate(key) { @keys.has(key) }
   }
 }
 
 pub spec fn Parent.has(self, key: K) -> Bool { @keys.has(key) }
 
-pub spec fn Parent.suspected_at(self, state: State, key: K) -> MonotonicTime? {
-  @waves.of(state).suspected_at(key)
+pub spec fn Parent.candidate_at(self, state: State, key: K) -> MonotonicTime? {
+  @waves.of(state).candidate_at(key)
 }
 
 pub spec fn Parent.has_wave(self, state: State, wave: WaveNumber) -> Bool {
@@ -91,11 +91,11 @@ pub spec fn Parent.last_joined_at(self, state: State, wave: WaveNumber) -> Monot
   @waves.of(state).last_joined_at(wave)
 }
 
-pub spec fn Parent.recent_keys(
+pub spec fn Parent.counting_keys(
   self,
   state: State,
   now: MonotonicTime,
   policy: Policy,
 ) -> SpecSet<K> {
-  @waves.of(state).recent_keys(now, policy)
+  @waves.of(state).counting_keys(now, policy)
 }

@@ -55,9 +55,9 @@ pub fn Parents.join(edit self, key: K, parent: P?) {
   }
 
   claim every name: P { @keeps_waves(old self, name) }
-  claim @adds_no_suspect(old self, but: none) and (old self).adds_no_suspect(self, but: none)
+  claim @adds_no_candidate(old self, but: none) and (old self).adds_no_candidate(self, but: none)
   claim if (old self).is_valid() and parent is some(name) and not (old self).has(name, key) {
-    every state: State { @suspected_at(parent, state, key) is none }
+    every state: State { @candidate_at(parent, state, key) is none }
   }
 
   if parent is some(name) { @by_name.get_or_insert(name, Parent.new()).add_key(key) }
@@ -79,13 +79,13 @@ pub inline fn Parents.leave(edit self, key: K, parent: P?) {
   }
 
   claim every name: P { parent == name or @keeps_waves(old self, name) }
-  claim @adds_no_suspect(old self, but: none)
+  claim @adds_no_candidate(old self, but: none)
   claim if (old self).fits(key, parent) {
     every name: P? {
       every state: State {
         every other: K {
           other == key
-            or @suspected_at(name, state, other) == (old self).suspected_at(name, state, other)
+            or @candidate_at(name, state, other) == (old self).candidate_at(name, state, other)
         }
       }
     }
@@ -119,7 +119,7 @@ pub inline fn Parents.judge(
 
   // A wave takes one change from each sibling, and each is inside the window.
   claim if result is :began(_, _) {
-    every other: K { other == key or @suspected_at(parent, state, other) is none }
+    every other: K { other == key or @candidate_at(parent, state, other) is none }
   }
 
   claim if result is :began(_, siblings) {
@@ -127,29 +127,29 @@ pub inline fn Parents.judge(
       every j in 0..i { siblings[i] != siblings[j] }
     })
       and every sibling in siblings {
-        (old self).suspected_at(parent, state, sibling) is some(time)
+        (old self).candidate_at(parent, state, sibling) is some(time)
           and now - time <= policy.window
       }
   }
 
-  claim @adds_no_suspect(old self, but: (key, state))
-  claim if @suspected_at(parent, state, key) is some(time) {
-    if result is :alone { time == now } else { (old self).suspected_at(parent, state, key) == time }
+  claim @adds_no_candidate(old self, but: (key, state))
+  claim if @candidate_at(parent, state, key) is some(time) {
+    if result is :alone { time == now } else { (old self).candidate_at(parent, state, key) == time }
   }
 
   // Any other change that's inside the window goes on counting.
-  claim if result is :alone and parent is not none { @suspected_at(parent, state, key) == now }
+  claim if result is :alone and parent is not none { @candidate_at(parent, state, key) == now }
   claim every name: P? {
     every to: State {
       every other: K {
-        if (old self).suspected_at(name, to, other) is some(time) and now - time <= policy.window {
+        if (old self).candidate_at(name, to, other) is some(time) and now - time <= policy.window {
           is_replaced = match result {
             :alone => other == key
             :joined(_) => false
             :began(_, siblings) => siblings.has(other)
           }
 
-          (name == parent and to == state and is_replaced) or @suspected_at(name, to, other) == time
+          (name == parent and to == state and is_replaced) or @candidate_at(name, to, other) == time
         }
       }
     }
@@ -158,7 +158,7 @@ pub inline fn Parents.judge(
   claim if parent is some(name) {
     (result is :began(_, _))
       == (not (old self).can_join(name, state, last_wave, now, policy)
-        and (old self).recent_keys(name, state, now, policy).with_key(key).size() >= quorum)
+        and (old self).counting_keys(name, state, now, policy).with_key(key).size() >= quorum)
   }
 
   // A parent is charged once if a wave begins, and otherwise no parent is.
@@ -193,19 +193,25 @@ pub inline fn Parents.judge(
   verdict
 }
 
-// Has an earlier change count toward a wave, in place of one that a wave has just taken.
-pub inline fn Parents.suspect(edit self, key: K, parent: P?, state: State, time: MonotonicTime) {
+// Makes an earlier change the key's latest candidate, in place of one that a wave has just taken.
+pub inline fn Parents.set_candidate(
+  edit self,
+  key: K,
+  parent: P?,
+  state: State,
+  time: MonotonicTime,
+) {
   claim if (old self).fits(key, parent) { @is_valid() }
   claim every name: P {
     identical(@account(name), (old self).account(name))
       and every other: K { @has(name, other) == (old self).has(name, other) }
   }
 
-  claim @adds_no_suspect(old self, but: (key, state))
-  claim (old self).adds_no_suspect(self, but: (key, state))
-  claim parent is none or @suspected_at(parent, state, key) == time
+  claim @adds_no_candidate(old self, but: (key, state))
+  claim (old self).adds_no_candidate(self, but: (key, state))
+  claim parent is none or @candidate_at(parent, state, key) == time
 
-  if parent is some(name) { @known(name).suspect(key, state, time) }
+  if parent is some(name) { @known(name).set_candidate(key, state, time) }
 }
 
 // Clears a parent's account, and leaves its keys and its waves as they are.
@@ -267,12 +273,12 @@ pub spec fn Parents.keeps_waves(self, before: Parents<K, P>, name: P) -> Bool {
   }
 }
 
-// Each parent has the same keys, waves and suspects, and only this one's account may differ.
+// Each parent has the same keys, waves and candidates, and only this one's account may differ.
 pub spec fn Parents.keeps_all_but_account(self, before: Parents<K, P>, changed: P) -> Bool {
   @newest_wave == before.newest_wave
     and (@account(changed) is none) == (before.account(changed) is none)
-    and @adds_no_suspect(before, but: none)
-    and before.adds_no_suspect(self, but: none)
+    and @adds_no_candidate(before, but: none)
+    and before.adds_no_candidate(self, but: none)
     and every name: P {
       (name == changed or identical(@account(name), before.account(name)))
         and @keeps_waves(before, name)
@@ -300,7 +306,7 @@ pub spec fn Parents.can_join(
   }
 }
 
-pub spec fn Parents.recent_keys(
+pub spec fn Parents.counting_keys(
   self,
   name: P,
   state: State,
@@ -311,27 +317,27 @@ pub spec fn Parents.recent_keys(
 
   claim every key: K {
     result.has(key)
-      == (@suspected_at(name, state, key) is some(time) and now - time <= policy.window)
+      == (@candidate_at(name, state, key) is some(time) and now - time <= policy.window)
   }
 
-  @by_name.get(name)?.recent_keys(state, now, policy) else SpecSet<K>()
+  @by_name.get(name)?.counting_keys(state, now, policy) else SpecSet<K>()
 }
 
-// The time of the change by which a key counts toward a wave, if the window hasn't passed.
-pub spec fn Parents.suspected_at(self, parent: P?, state: State, key: K) -> MonotonicTime? {
+// The time of a key's latest candidate, as its parent has it.
+pub spec fn Parents.candidate_at(self, parent: P?, state: State, key: K) -> MonotonicTime? {
   opaque
 
   claim parent is not none or result is none
 
-  (try @by_name.get(try parent)).suspected_at(state, key)
+  (try @by_name.get(try parent)).candidate_at(state, key)
 }
 
-pub spec fn Parents.adds_no_suspect(self, before: Parents<K, P>, but: (K, State)?) -> Bool {
+pub spec fn Parents.adds_no_candidate(self, before: Parents<K, P>, but: (K, State)?) -> Bool {
   every parent: P? {
     every state: State {
       every key: K {
-        if but != (key, state) and @suspected_at(parent, state, key) is some(time) {
-          before.suspected_at(parent, state, key) == time
+        if but != (key, state) and @candidate_at(parent, state, key) is some(time) {
+          before.candidate_at(parent, state, key) == time
         }
       }
     }

@@ -277,7 +277,7 @@ spec fn Damper.begins_wave(self, before: Damper<K, P>, key: K, name: P, state: S
     and every other: K {
       is_refunded = other != key and @last_wave(other, state) == wave
       if is_refunded {
-        before.has_recent_charge(other, state, @now)
+        before.is_counting(other, state, @now)
           and identical(@account(other), before.account_without(other, state))
       } else {
         identical(@account(other), before.account(other))
@@ -299,29 +299,31 @@ spec fn Damper.counting_keys(self, name: P, state: State, now: MonotonicTime) ->
   opaque
 
   claim every key: K {
-    result.has(key) == (@parent(key) == name and @has_recent_charge(key, state, now))
+    result.has(key) == (@parent(key) == name and @is_counting(key, state, now))
   }
 
-  @all_keys().filter(key => @parent(key) == name and @has_recent_charge(key, state, now))
+  @all_keys().filter(key => @parent(key) == name and @is_counting(key, state, now))
 }
 
-// Each key's parent knows of the charge that the next wave would refund.
-spec fn Damper.counts_every_charge(self) -> Bool {
+// If a key's latest candidate counts, its parent has it too.
+spec fn Damper.tracks_every_candidate(self) -> Bool {
   every key: K {
-    every state: State { @counts_charge(key, state) }
+    every state: State { @tracks_candidate(key, state) }
   }
 }
 
-spec fn Damper.counts_charge(self, key: K, state: State) -> Bool {
-  if @parent(key) is not none and @has_recent_charge(key, state, @now) {
-    @parents.suspected_at(@parent(key), state, key) == @keys.get(key)?.refund_time(state)
+spec fn Damper.tracks_candidate(self, key: K, state: State) -> Bool {
+  if @parent(key) is not none and @is_counting(key, state, @now) {
+    @parents.candidate_at(@parent(key), state, key) == @keys.get(key)?.candidate_at(state)
   }
 }
 
 // The same, apart from these keys' changes to this state, which a wave has taken.
-spec fn Damper.counts_charges_but(self, taken: [K], state: State) -> Bool {
+spec fn Damper.tracks_candidates_but(self, taken: [K], state: State) -> Bool {
   every key: K {
-    every to: State { (to == state and taken.has(key)) or @counts_charge(key, to) }
+    every to: State {
+      (to == state and taken.has(key)) or @tracks_candidate(key, to)
+    }
   }
 }
 
@@ -354,14 +356,14 @@ spec fn Damper.refunded(
   }
 }
 
-// The key is charged for a change to this state that's inside the window.
-spec fn Damper.has_recent_charge(self, key: K, state: State, now: MonotonicTime) -> Bool {
-  @keys.get(key)?.refund_time(state) is some(time) and now - time <= @policy.window
+// The key has a change to this state that counts toward a wave, going by its own candidates.
+spec fn Damper.is_counting(self, key: K, state: State, now: MonotonicTime) -> Bool {
+  @keys.get(key)?.candidate_at(state) is some(time) and now - time <= @policy.window
 }
 
-// A wave has taken that change, so it counts toward no other.
+// A wave has taken that candidate from the key's parent, and the key has yet to be refunded.
 spec fn Damper.can_refund(self, key: K, state: State) -> Bool {
-  @has_recent_charge(key, state, @now) and @parents.suspected_at(@parent(key), state, key) is none
+  @is_counting(key, state, @now) and @parents.candidate_at(@parent(key), state, key) is none
 }
 
 spec fn Damper.can_refund_each(self, keys: [K], state: State) -> Bool {
