@@ -203,17 +203,13 @@ pub fn Damper.report(edit self, key: K, parent: P?, state: State, now: Monotonic
   claim @keeps_down_times(old self, but: key)
   claim is_stale or @fell_at(key) == @fall_after_report(old self, key, state)
 
-  if state == :up and @keys.get(key)?.down_as_of is some(latest) and now < latest {
-    return @advance(now)
-  }
-
+  if @is_stale_report(key, state, read_at: now) { return @advance(now) }
   @move_clock(now)
 
   // The report is recorded before anything is released, so that an overdue recovery isn't
   // published by the same call that says the key is down.
   before = @published(key)
-  @record(key, parent, state)
-  if state == :down { @note_down(key, now) }
+  @record(key, parent, state, read_at: now)
   var changes = List<Change<K>>()
   if @published(key) != before { changes.push(Change { key, state }) }
   changes.append(@release_due())

@@ -23,8 +23,8 @@ pub type Entry<P: Owned> {
   // is none if the key is up, or has only ever been reported down.
   pub readonly service_slot: ServiceSlot? = none,
 
-  // The latest time that a report of down has carried since the key last went down, or none if it's
-  // up. Unlike the other times, it's as the caller gave it, and not by the damper's clock.
+  // The latest `read_at` of a report of down since the key last went down, or none if it's up.
+  // That's the time as the caller gave it, where the other times are by the damper's clock.
   pub readonly down_as_of: MonotonicTime? = none,
   charges: Charges = Charges.new(),
 
@@ -36,10 +36,18 @@ pub type Entry<P: Owned> {
 }
 
 // A key begins in the state of its first report, which is published and isn't charged.
-pub fn Entry.new(take parent: P?, state: State, now: MonotonicTime) -> Entry<P> {
+pub fn Entry.new(
+  take parent: P?,
+  state: State,
+  read_at: MonotonicTime,
+  now: MonotonicTime,
+) -> Entry<P> {
   claim every policy: Policy { result.is_valid(policy) }
 
-  Entry { parent, phase: if state == :up { :up } else { :down }, changed_at: now }
+  match state {
+    :up => Entry { parent, phase: :up, changed_at: now }
+    :down => Entry { parent, phase: :down, changed_at: now, down_as_of: read_at }
+  }
 }
 
 pub fn Entry.account(self) -> Account { @charges.account }
@@ -64,6 +72,7 @@ pub fn Entry.flip(
   edit self,
   wave: WaveNumber?,
   slot: ServiceSlot?,
+  read_at: MonotonicTime,
   now: MonotonicTime,
   policy: Policy,
 ) {
@@ -98,22 +107,22 @@ pub fn Entry.flip(
   @phase = if @phase == :down { :withheld } else { :down }
   @changed_at = now
   @service_slot = slot
-  @down_as_of = none
+  @down_as_of = if @phase == :down { read_at } else { none }
   match wave {
     some(number) => @last_waves.of(@phase.reported) = number
     none => @charge(@phase.reported, now, policy)
   }
 }
 
-// Keeps the time that a report of down carried, if it's the latest so far.
-pub fn Entry.note_down(edit self, time: MonotonicTime) {
+// Records another report of down, whose time is kept if it's the latest so far.
+pub fn Entry.repeat_down(edit self, read_at: MonotonicTime) {
   claim every policy: Policy {
     if (old self).is_valid(policy) { @is_valid(policy) }
   }
 
   claim every state: State { @candidate_at(state) == (old self).candidate_at(state) }
 
-  @down_as_of = max(@down_as_of else time, time)
+  @down_as_of = max(@down_as_of else read_at, read_at)
 }
 
 pub inline fn Entry.release(edit self) {

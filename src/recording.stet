@@ -1,8 +1,21 @@
 // The private steps by which a damper records a report, and decides who pays for it.
+//
+// A report's `read_at` is the time that the caller gave. It only decides which reports are stale,
+// and everything else goes by `@now`, which may be later.
 
 part of damper
 
-fn Damper.record(edit self, key: K, parent: P?, state: State) {
+// Whether a report says up, though a later reading has found its key down. The claims have their
+// own `is_stale`, so that a slip here can't change them too.
+fn Damper.is_stale_report(self, key: K, state: State, read_at: MonotonicTime) -> Bool {
+  state == :up and @keys.get(key)?.down_as_of is some(latest) and read_at < latest
+}
+
+// Records a report that isn't stale, which is a key's first, a change or a repeat. If it names
+// another parent, the key moves first. A recovery is left withheld, for `release_due` to publish.
+fn Damper.record(edit self, key: K, parent: P?, state: State, read_at: MonotonicTime) {
+  proved require read_at <= @now
+
   claim never panics except [out_of_room]
   claim @reported(key) == state
   claim @published(key) == state or @published(key) == (old self).published(key)
@@ -17,8 +30,7 @@ fn Damper.record(edit self, key: K, parent: P?, state: State) {
   claim @charges_report(old self, key, parent, state) and @remembers_waves(old self)
   claim @keeps_down_times(old self, but: key)
   claim @fell_at(key) == @fall_after_report(old self, key, state)
-  claim @down_as_of(key)
-    == if (old self).reported(key) == state { (old self).down_as_of(key) } else { none }
+  claim @down_as_of(key) == (old self).down_after_report(key, state, read_at)
   claim if (old self).tracks_every_candidate() { @tracks_every_candidate() }
   claim if (old self).tracks_every_candidate()
       and parent is some(name)
@@ -27,30 +39,39 @@ fn Damper.record(edit self, key: K, parent: P?, state: State) {
     @blames_by_quorum(old self, key, name, state)
   }
 
-  entry = @keys.get(key) else {
-    @keys[key] = Entry.new(parent, state, @now)
-    @parents.join(key, parent)
-    if state == :up { _ = @service.add(key, parent, fell_at: none) }
-    return
-  }
-
+  entry = @keys.get(key) else return @add_key(key, parent, state, read_at)
   is_change = entry.phase.reported != state
   if entry.parent != parent { @move(key, parent) }
-  spec moved = self
-  if is_change { @flip(key, state) }
-  proof if moved.reported(key) != state {
-    charges_after_move(old self, moved, self, key, parent, state)
-    if (old self).tracks_every_candidate() and parent is some(name) {
+  if is_change {
+    spec moved = self
+    @record_change(key, state, read_at)
+    proof charges_after_move(old self, moved, self, key, parent, state)
+    proof if (old self).tracks_every_candidate() and parent is some(name) {
       blames_after_move(old self, moved, self, key, name, state)
     }
+  } else if state == :down {
+    @repeat_down(key, read_at)
   }
 }
 
-fn Damper.note_down(edit self, key: K, time: MonotonicTime) {
-  proved require @reported(key) == :down and time <= @now
+// Records a key's first report, which is published as it is and costs nothing.
+fn Damper.add_key(edit self, key: K, parent: P?, state: State, read_at: MonotonicTime) {
+  proved require not @keys.has(key) and read_at <= @now
+
+  claim never panics except [out_of_room]
+
+  @keys[key] = Entry.new(parent, state, read_at, @now)
+  @parents.join(key, parent)
+  if state == :up { _ = @service.add(key, parent, fell_at: none) }
+}
+
+// Records a report of down for a key that's already down. It costs nothing, but may make more
+// reports stale.
+fn Damper.repeat_down(edit self, key: K, read_at: MonotonicTime) {
+  proved require @reported(key) == :down and read_at <= @now
 
   claim never panics
-  claim @down_as_of(key) == (old self).down_after_report(key, :down, time)
+  claim @down_as_of(key) == (old self).down_after_report(key, :down, read_at)
   claim @keeps_other_keys(old self, key) and @keeps_last_waves(old self)
   claim every other: K {
     @standing(other) == (old self).standing(other)
@@ -61,7 +82,7 @@ fn Damper.note_down(edit self, key: K, time: MonotonicTime) {
 
   claim if (old self).tracks_every_candidate() { @tracks_every_candidate() }
 
-  known(edit @keys, key).note_down(time)
+  known(edit @keys, key).repeat_down(read_at)
 }
 
 // Puts a key under another parent, or none. It keeps its own penalty and its time in service, and
@@ -116,9 +137,9 @@ fn leave<K: Key + Copy + Owned, P: Key + Copy + Owned>(
   parents.leave(key, parent)
 }
 
-// Records a change, and charges it to either the key or its parent.
-fn Damper.flip(edit self, key: K, state: State) {
-  proved require @keys.has(key) and @keys[key].phase.reported != state
+// Records a change, and if it begins a wave, refunds the siblings that are in it.
+fn Damper.record_change(edit self, key: K, state: State, read_at: MonotonicTime) {
+  proved require @keys.has(key) and @keys[key].phase.reported != state and read_at <= @now
 
   claim never panics except [out_of_room]
   claim @keys.has(key) and @quiet_since(key) == @now
@@ -135,46 +156,24 @@ fn Damper.flip(edit self, key: K, state: State) {
   claim @charges_change(old self, key, @parent(key), state) and @remembers_waves(old self)
   claim @keeps_down_times(old self, but: key)
   claim @fell_at(key) == if state == :down { @now } else { none }
-  claim @down_as_of(key) is none
+  claim @down_as_of(key) == if state == :down { read_at } else { none }
   claim if (old self).tracks_every_candidate() { @tracks_every_candidate() }
   claim if (old self).tracks_every_candidate() and @parent(key) is some(name) {
     @blames_by_quorum(old self, key, name, state)
   }
 
-  verdict = @turn(key, state)
-  prove @remembers_waves(old self)
-
-  // Without a step for each verdict, the proof of who is charged needs the prover's longest search.
-  prove if verdict is :alone { @charges_key(old self, key) }
-  prove if verdict is :joined(_) {
-    @parent(key) is some(name) and @joins_wave(old self, key, name, state)
-  }
-
-  spec turned = self
-  prove @keeps_down_times(old self, but: key)
-  prove if verdict is :began(_, siblings) {
-    every other in siblings {
-      (old self).is_counting(other, state, @now)
-        and identical(@account_without(other, state), (old self).account_without(other, state))
-    }
-  }
-
-  if verdict is :began(wave, siblings) { @refund(siblings, state, wave) }
-  prove @remembers_waves(turned) and @keeps_down_times(turned, but: none)
-  prove if verdict is :began(wave, siblings) {
-    every other: K {
-      other == key or (@last_wave(other, state) == wave) == siblings.has(other)
-    }
-  }
-
-  prove if verdict is :began(_, _) and @parent(key) is some(name) {
-    @begins_wave(old self, key, name, state)
+  verdict = @flip(key, state, read_at)
+  if verdict is :began(wave, siblings) {
+    spec flipped = self
+    @refund(siblings, state, wave)
+    proof refunds_complete_wave(old self, flipped, self, key, state, wave, siblings)
   }
 }
 
-// Turns a key to its other state, and charges it unless the change is in a wave.
-fn Damper.turn(edit self, key: K, state: State) -> Verdict<K> {
-  proved require @keys.has(key) and @keys[key].phase.reported != state
+// Puts a key in its other state, and has its parent judge the change. The key is charged if the
+// change is in no wave, and the parent if it begins one.
+fn Damper.flip(edit self, key: K, state: State, read_at: MonotonicTime) -> Verdict<K> {
+  proved require @keys.has(key) and @keys[key].phase.reported != state and read_at <= @now
 
   claim never panics except [out_of_room]
   claim @keys.has(key) and @quiet_since(key) == @now and @parent(key) == (old self).parent(key)
@@ -183,13 +182,19 @@ fn Damper.turn(edit self, key: K, state: State) -> Verdict<K> {
     @account(key),
     (old self).account(key).charged_if(result is :alone, @now, @policy),
   )
+  claim @remembers_waves(old self)
+  claim if result is :alone { @charges_key(old self, key) }
+  claim if result is :joined(_) {
+    @parent(key) is some(name) and @joins_wave(old self, key, name, state)
+  }
+
   claim every to: State {
     last = (old self).last_wave(key, to)
     @last_wave(key, to) == if to == state { result.wave() else last } else { last }
   }
 
   claim @fell_at(key) == if state == :down { @now } else { none }
-  claim @down_as_of(key) is none
+  claim @down_as_of(key) == if state == :down { read_at } else { none }
   claim @keeps_other_keys(old self, key)
   claim if result is :began(_, siblings) {
     not siblings.has(key) and @can_refund_each(siblings, state)
@@ -230,7 +235,7 @@ fn Damper.turn(edit self, key: K, state: State) -> Verdict<K> {
     @schedule.hold_parent(entry.parent, @parents.cools_at(entry.parent))
   }
 
-  entry.flip(verdict.wave(), slot, @now, @policy)
+  entry.flip(verdict.wave(), slot, read_at, @now, @policy)
   prove @service.post(key) == post_for(entry, @now, @policy)
   prove every other: K {
     other == key or @service.post(other) == (old @service).post(other)

@@ -484,3 +484,43 @@ proof fn blames_after_move<K: Key + Copy + Owned, P: Key + Copy + Owned>(
   prove moved.counting_keys(name, state, after.now).with_key(key)
     == before.counting_keys(name, state, after.now).with_key(key)
 }
+
+// Once the siblings are refunded, a change that began a wave has done all that `begins_wave` says.
+proof fn refunds_complete_wave<K: Key + Copy + Owned, P: Key + Copy + Owned>(
+  before: Damper<K, P>,
+  flipped: Damper<K, P>,
+  after: Damper<K, P>,
+  key: K,
+  state: State,
+  wave: WaveNumber,
+  siblings: [K],
+) {
+  require flipped.policy == before.policy, after.policy == before.policy, after.now == flipped.now
+  require wave == flipped.parents.newest_wave,
+    wave > before.parents.newest_wave,
+    flipped.last_wave(key, state) == wave,
+    flipped.remembers_waves(before),
+    flipped.keeps_other_keys(before, key),
+    identical(flipped.account(key), before.account(key))
+  require flipped.parent(key) is some(name)
+    and identical(
+      flipped.parent_account(name),
+      before.parent_account(name).charged(flipped.now, flipped.policy),
+    )
+    and flipped.keeps_parent_accounts(before, but: name)
+  require not siblings.has(key),
+    flipped.can_refund_each(siblings, state),
+    after.refunded(flipped, siblings, state, wave)
+
+  claim after.parent(key) is some(name) and after.begins_wave(before, key, name, state)
+  claim after.remembers_waves(before) and after.keeps_down_times(before, but: key)
+
+  prove every other in siblings {
+    before.is_counting(other, state, after.now)
+      and identical(flipped.account_without(other, state), before.account_without(other, state))
+  }
+
+  prove every other: K {
+    other == key or (after.last_wave(other, state) == wave) == siblings.has(other)
+  }
+}
