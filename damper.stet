@@ -154,26 +154,17 @@ pub fn Damper.report(edit self, key: K, parent: P?, state: State, now: Monotonic
 
   claim never panics except [out_of_room]
   claim terminates
-  claim @now == max(old @now, now)
+  claim @is_right_update(result, old self, now)
 
   // A stale report changes nothing, and any other is recorded.
   claim if is_stale { @changes_nothing(old self) } else { @reported(key) == state }
   claim is_stale or @down_as_of(key) == (old self).down_after_report(key, state, now)
-
   claim every other: K {
     other == key or @reported(other) == (old self).reported(other)
   }
 
   claim every other: K { other == key or @parent(other) == (old self).parent(other) }
-
   claim if state == :down { @published(key) == :down }
-  claim lists_the_news(result.changes, old self, self)
-  claim @keeps_max_hold(now, result.next_release)
-  claim every other: K {
-    if (old self).published(other) == :down and @published(other) == :up { @may_recover(other) }
-  }
-
-  claim @withholds_only_if_needed() and @is_first_release(result.next_release)
 
   // A change is charged to its key or to a wave, and never to both. Any other report is free.
   claim is_stale or @charges_report(old self, key, parent, state)
@@ -213,6 +204,9 @@ pub fn Damper.report(edit self, key: K, parent: P?, state: State, now: Monotonic
   var changes = List<Change<K>>()
   if @published(key) != before { changes.push(Change { key, state }) }
   changes.append(@release_due())
+
+  // Without this step, the proof of `is_right_update` needs the prover's longest search.
+  prove lists_the_news(changes, old self, self)
   Update { changes, next_release: @next_release() }
 }
 
@@ -220,19 +214,12 @@ pub fn Damper.report(edit self, key: K, parent: P?, state: State, now: Monotonic
 pub fn Damper.advance(edit self, now: MonotonicTime) -> Update<K> {
   claim never panics except [out_of_room]
   claim terminates
-  claim @now == max(old @now, now)
-  claim every key: K { @reported(key) == (old self).reported(key) }
-  claim every key: K { @quiet_since(key) == (old self).quiet_since(key) }
-  claim lists_the_news(result.changes, old self, self)
-  claim @keeps_max_hold(now, result.next_release)
-  claim every change in result.changes { @may_recover(change.key) }
-  claim @withholds_only_if_needed() and @is_first_release(result.next_release)
+  claim @is_right_update(result, old self, now)
+  claim @keeps_reports(old self)
 
   // It releases just the keys that are due, and the others keep their times.
   claim @released_on_time(old self)
   claim @charges_nobody(old self) and @remembers_waves(old self)
-  claim every key: K { @parent(key) == (old self).parent(key) }
-  claim @keeps_down_times(old self, but: none)
   claim if now <= old @now { @changes_nothing(old self) }
 
   @move_clock(now)
@@ -247,15 +234,8 @@ pub fn Damper.advance(edit self, now: MonotonicTime) -> Update<K> {
 pub fn Damper.pardon(edit self, parent: P, now: MonotonicTime) -> Update<K> {
   claim never panics except [out_of_room]
   claim terminates
-  claim @now == max(old @now, now)
-  claim every key: K { @reported(key) == (old self).reported(key) }
-  claim every key: K { @quiet_since(key) == (old self).quiet_since(key) }
-  claim lists_the_news(result.changes, old self, self)
-  claim @keeps_max_hold(now, result.next_release)
-  claim every change in result.changes { @may_recover(change.key) }
-  claim @withholds_only_if_needed() and @is_first_release(result.next_release)
-  claim every key: K { @parent(key) == (old self).parent(key) }
-  claim @keeps_down_times(old self, but: none)
+  claim @is_right_update(result, old self, now)
+  claim @keeps_reports(old self)
 
   // The parent is left with nothing, and everyone else with what they had.
   claim if @parent_penalty(parent) is some(penalty) {

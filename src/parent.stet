@@ -39,6 +39,15 @@ pub fn Parent.judge(
     every sibling in siblings { sibling != key and @has(sibling) }
   }
 
+  // The only wave that it can add is the one that begins.
+  claim every to: State {
+    every wave: WaveNumber {
+      if @has_wave(to, wave) and not (old self).has_wave(to, wave) {
+        result is :began(_, _) and wave == new_wave
+      }
+    }
+  }
+
   verdict = @waves.of(state).observe(key, last_wave, new_wave, quorum, now, policy)
   if verdict is :began(_, _) { @account.charge(now, policy) }
   verdict

@@ -20,6 +20,35 @@ spec fn Damper.keeps_other_keys(self, before: Damper<K, P>, key: K) -> Bool {
   }
 }
 
+// What `report`, `advance` and `pardon` have in common.
+
+// The clock has moved on to `now`, the update has all the news and the next release, and a recovery
+// is published just when it may be.
+pub spec fn Damper.is_right_update(
+  self,
+  update: Update<K>,
+  before: Damper<K, P>,
+  now: MonotonicTime,
+) -> Bool {
+  @now == max(before.now, now)
+    and lists_the_news(update.changes, before, self)
+    and @is_first_release(update.next_release)
+    and @keeps_max_hold(now, update.next_release)
+    and @withholds_only_if_needed()
+    and every key: K {
+      if before.published(key) == :down and @published(key) == :up { @may_recover(key) }
+    }
+}
+
+// Each key has the state, the parent and the times that its reports had given it.
+pub spec fn Damper.keeps_reports(self, before: Damper<K, P>) -> Bool {
+  @keeps_down_times(before, but: none) and every key: K {
+    @reported(key) == before.reported(key)
+      and @parent(key) == before.parent(key)
+      and @quiet_since(key) == before.quiet_since(key)
+  }
+}
+
 // The changes name each key whose published state differs, once and in its latest state.
 pub spec fn lists_the_news<K: Key + Copy + Owned, P: Key + Copy + Owned>(
   changes: [Change<K>],

@@ -103,14 +103,6 @@ pub fn Waves.observe(
       }
   }
 
-  claim every other: K {
-    if @has_candidate(other) { other == key or (old self).has_candidate(other) }
-  }
-
-  claim if result is :began(_, siblings) {
-    every sibling in siblings { sibling != key and (old self).has_candidate(sibling) }
-  }
-
   @candidates.cancel_older_than(policy.window, now)
   @open.close_idle(now, policy.window)
   if @open.first_after(last_wave) is some(wave) {
