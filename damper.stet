@@ -6,9 +6,9 @@
 
 pub module
 
-// This file has the public calls and their claims. These have the private steps, and the words that
-// the claims are written in.
-part src/recording, src/releasing, src/terms
+// This file has the public calls and their claims. Its parts have the private steps, the words that
+// the claims are written in, and the lemmas for their proofs.
+part src/recording, src/releasing, src/terms, src/payer_terms, src/lemmas
 
 // A panic, or a call that never ends, would lose a fall, so each call below claims that it doesn't
 // panic. Write a check that rests on a claim as a `panic`, and not as an index, a `require` or a

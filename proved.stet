@@ -1,8 +1,14 @@
-// A generic function is proved for the types that it's called with. These calls have the damper
-// proved for Text keys and parents. Users can't import this file.
+// The proofs of two main rules, which span several calls and so can't be claims on any one:
+// - Sleeping until the next release misses nothing, and doesn't wake for nothing (NOTES.md's rule
+//   5).
+// - A key whose newest report says down is published as down (NOTES.md's rule 12).
+//
+// Users can't import this file.
 
 import ./damper { Damper, ParentQuorum, Policy, State, Update }
 
+// A generic function is proved for the types that it's called with. So the calls below have the
+// damper proved for Text keys and parents.
 type Named = Damper<Text, Text>
 
 pub fn create(policy: Policy) -> Named { Named.new(policy) }
