@@ -66,6 +66,51 @@ proof fn blames_after_move<K: Key + Copy + Owned, P: Key + Copy + Owned>(
     == before.counting_keys(name, state, after.now).with_key(key)
 }
 
+// A parent that tracks every candidate finds just the keys that count by their own candidates.
+proof fn parent_counts_the_same_keys<K: Key + Copy + Owned, P: Key + Copy + Owned>(
+  damper: Damper<K, P>,
+  name: P,
+  state: State,
+) {
+  require damper.tracks_every_candidate()
+
+  claim damper.counting_keys(name, state, damper.now)
+    == damper.parents.counting_keys(name, state, damper.now, damper.policy)
+}
+
+// If a key that changes keeps its own candidates tracked, the only ones that its parent loses are
+// those that a new wave takes.
+proof fn flip_tracks_candidates<K: Key + Copy + Owned, P: Key + Copy + Owned>(
+  before: Damper<K, P>,
+  after: Damper<K, P>,
+  key: K,
+  state: State,
+  verdict: Verdict<K>,
+) {
+  require after.now == before.now,
+    after.policy == before.policy,
+    after.keeps_other_keys(before, key)
+  require before.tracks_every_candidate(), every to: State { after.tracks_candidate(key, to) }
+  require every name: P? {
+    every to: State {
+      every other: K {
+        if other != key
+            and before.parents.candidate_at(name, to, other) is some(time)
+            and after.now - time <= after.policy.window {
+          after.parents.candidate_at(name, to, other) == time
+            or (to == state and verdict is :began(_, siblings) and siblings.has(other))
+        }
+      }
+    }
+  }
+
+  claim if verdict is :began(_, siblings) {
+    after.tracks_candidates_but(siblings, state)
+  } else {
+    after.tracks_every_candidate()
+  }
+}
+
 // Once the siblings are refunded, a change that began a wave has done all that `begins_wave` says.
 proof fn refunds_complete_wave<K: Key + Copy + Owned, P: Key + Copy + Owned>(
   before: Damper<K, P>,

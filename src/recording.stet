@@ -220,9 +220,8 @@ fn Damper.flip(edit self, key: K, state: State, read_at: MonotonicTime) -> Verdi
     @blames_by_quorum(old self, key, name, state)
   }
 
-  prove if @tracks_every_candidate() and @parent(key) is some(name) {
-    @counting_keys(name, state, @now).with_key(key)
-      == @parents.counting_keys(name, state, @now, @policy).with_key(key)
+  proof if @tracks_every_candidate() and @parent(key) is some(name) {
+    parent_counts_the_same_keys(self, name, state)
   }
 
   // The change is judged by its parent's quorum with the key in its new state, and so in service.
@@ -243,9 +242,14 @@ fn Damper.flip(edit self, key: K, state: State, read_at: MonotonicTime) -> Verdi
 
   reschedule(edit @schedule, key, entry, @parents, @policy)
 
-  // The proof that every candidate is still tracked is much quicker with this key's taken first.
+  // Without this step and this lemma, the proof that every candidate is still tracked is too long
+  // for the search that an importer's `stet add` makes.
   prove every to: State {
     if (old self).tracks_candidate(key, to) { @tracks_candidate(key, to) }
+  }
+
+  proof if (old self).tracks_every_candidate() {
+    flip_tracks_candidates(old self, self, key, state, verdict)
   }
 
   verdict
