@@ -81,13 +81,12 @@ pub fn Charges.settle_older_than(edit self, age: Duration, now: MonotonicTime) {
     if now - time <= age { @unsettled_count(time) == (old self).unsettled_count(time) }
   }
 
-  for _ in 0..@unsettled.size {
+  while @unsettled.first() is some(oldest) and now - oldest.time > age {
+    decreases @unsettled.size
     invariant every policy: Policy {
       if (old self).is_valid(policy) { @is_valid(policy) }
     }
 
-    oldest = @unsettled.first() else return
-    if now - oldest.time <= age { return }
     @unsettled.pop_front()
   }
 }

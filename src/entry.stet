@@ -125,7 +125,7 @@ pub fn Entry.repeat_down(edit self, read_at: MonotonicTime) {
   @down_as_of = max(@down_as_of else read_at, read_at)
 }
 
-pub inline fn Entry.release(edit self) {
+pub fn Entry.release(edit self) {
   claim every policy: Policy {
     if (old self).is_valid(policy) { @is_valid(policy) }
   }
@@ -211,9 +211,9 @@ fn drop_older_than(edit times: Deque<MonotonicTime>, age: Duration, now: Monoton
   claim keeps_times_within(times, old times, age, now)
   claim times.is_empty() or times.last() == (old times).last()
 
-  for _ in 0..times.size {
-    oldest = times.first() else return
-    if now - oldest <= age { return }
+  while times.first() is some(oldest) and now - oldest > age {
+    decreases times.size
+
     times.pop_front()
   }
 }

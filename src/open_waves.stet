@@ -50,6 +50,7 @@ pub fn OpenWaves.close_idle(edit self, now: MonotonicTime, window: Duration) {
       == if (old self).is_open(wave, now, window) { (old self).last_joined_at(wave) } else { none }
   }
 
+  // `stet add` would warn importers that a `while` may not end, though it's proved to.
   count = @last_joins.size()
   for done in 0..count {
     invariant @last_joins.size() <= count - done

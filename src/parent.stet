@@ -68,7 +68,7 @@ pub fn Parent.add_key(edit self, key: K) {
   @keys = proof_only(@keys.with_key(key))
 }
 
-pub inline fn Parent.remove_key(edit self, key: K) {
+pub fn Parent.remove_key(edit self, key: K) {
   claim if (old self).is_valid() and (old self).has(key) { @is_valid() }
 
   @key_count = Size.of(@key_count - 1) else panic("a key leaves only a parent that it joined")

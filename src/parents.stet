@@ -25,7 +25,7 @@ pub fn Parents.new() -> Parents<K, P> {
 pub fn Parents.account(self, name: P) -> Account? { @by_name.get(name)?.account }
 
 // When a parent's latest hold ends or ended.
-pub inline fn Parents.cools_at(self, parent: P?) -> MonotonicTime {
+pub fn Parents.cools_at(self, parent: P?) -> MonotonicTime {
   claim result == @held_until(parent)
 
   name = parent else return MonotonicTime.distant_past()
@@ -63,7 +63,8 @@ pub fn Parents.join(edit self, key: K, parent: P?) {
   if parent is some(name) { @by_name.get_or_insert(name, Parent.new()).add_key(key) }
 }
 
-// Takes a key away from its parent, which is forgotten with its last key.
+// Takes a key away from its parent, which is forgotten with its last key. It's inline so that the
+// prover can rule out its panics from what `Damper.forget` knows.
 pub inline fn Parents.leave(edit self, key: K, parent: P?) {
   claim if (old self).fits(key, parent) {
     @is_valid() and every name: P {
@@ -98,7 +99,7 @@ pub inline fn Parents.leave(edit self, key: K, parent: P?) {
 }
 
 // Decides whether a key's change is its parent's fault.
-pub inline fn Parents.judge(
+pub fn Parents.judge(
   edit self,
   key: K,
   parent: P?,
@@ -194,13 +195,7 @@ pub inline fn Parents.judge(
 }
 
 // Makes an earlier change the key's latest candidate, in place of one that a wave has just taken.
-pub inline fn Parents.set_candidate(
-  edit self,
-  key: K,
-  parent: P?,
-  state: State,
-  time: MonotonicTime,
-) {
+pub fn Parents.set_candidate(edit self, key: K, parent: P?, state: State, time: MonotonicTime) {
   claim if (old self).fits(key, parent) { @is_valid() }
   claim every name: P {
     identical(@account(name), (old self).account(name))

@@ -76,7 +76,7 @@ pub spec fn Policy.gives_quorum(self, in_service: Int, quorum: Int) -> Bool {
 }
 
 // The quorum of a parent that has this many keys in service.
-pub inline fn quorum_for(policy: Policy, in_service: Size) -> Int {
+pub fn quorum_for(policy: Policy, in_service: Size) -> Int {
   claim if policy.is_valid() { policy.gives_quorum(in_service, result) }
 
   if not (0 <= policy.share <= 100) { panic("a damper's policy has been checked") }

@@ -85,7 +85,8 @@ pub fn Schedule.hold_parent(edit self, parent: P?, until: MonotonicTime) {
   @update_front(parent)
 }
 
-// Returns the key whose wait ends first.
+// Returns the key whose wait ends first. It's inline for speed, since each report calls it at least
+// twice.
 pub inline fn Schedule.first(self) -> Timer<K>? {
   claim if @is_valid() and result is some(first) { @place(first.key)?.wait.ends_at() == first.time }
   claim every key: K {

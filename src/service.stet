@@ -97,6 +97,7 @@ pub fn Service.remove_idle(edit self, now: MonotonicTime, limit: Duration) {
     }
   }
 
+  // `stet add` would warn importers that a `while` may not end, though it's proved to.
   count = @queue.size
   for done in 0..count {
     invariant @queue.size <= count - done
