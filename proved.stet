@@ -1,7 +1,6 @@
-// The proofs of two main rules, which span several calls and so can't be claims on any one:
-// - Sleeping until the next release misses nothing, and doesn't wake for nothing (NOTES.md's rule
-//   5).
-// - A key whose newest report says down is published as down (NOTES.md's rule 12).
+// The proofs of two main rules in NOTES.md, which span several calls and so aren't claims on one:
+// - Rule 5, that sleeping until the next release misses nothing, and doesn't wake for nothing.
+// - Rule 12, that a key whose newest report says down is published as down.
 //
 // Users can't import this file.
 
