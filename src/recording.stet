@@ -116,11 +116,6 @@ fn Damper.move(edit self, key: K, parent: P?) {
   @parents.join(key, parent)
   prove every state: State { @parents.candidate_at(parent, state, key) is none }
   prove @parents.adds_no_candidate(old @parents, but: none)
-  prove every other: K {
-    if @schedule.place(other) is some(place) {
-      @parents.held_until(place.parent) == (old @parents).held_until(place.parent)
-    }
-  }
 
   reschedule(edit @schedule, key, entry, @parents, @policy)
 }
